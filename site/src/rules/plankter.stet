@@ -1,0 +1,57 @@
+// What happens to each plankter on a tick. Wherever the currents put it, these rules hold.
+import parallel
+import ./chart { Spot }
+import ./light { Light }
+import ./shear { Flow }
+
+// The most shear that a plankter will bear without flashing.
+pub type Nerve = i32 where it >= 0
+
+// `arrivals` and `departures` count its crossings of the inlet, into the bay and out of it.
+pub type Plankter {
+  pub readonly light: Light,
+  pub readonly nerve: Nerve,
+  pub readonly began_in_bay: Bool,
+  pub readonly is_in_bay: Bool,
+  pub readonly arrivals: u32 = 0,
+  pub readonly departures: u32 = 0,
+}
+  claim Int(@is_in_bay) == Int(@began_in_bay) + @arrivals - @departures
+
+pub fn Plankter.new(nerve: Nerve, spot: Spot) -> Plankter {
+  Plankter { light: Light(), nerve, began_in_bay: spot.is_in_bay(), is_in_bay: spot.is_in_bay() }
+}
+
+// Moves the plankter on by a tick, at the end of which it's at `spot` and feels the shear `felt`.
+pub fn Plankter.tick(edit self, spot: Spot, felt: i32) {
+  claim @light == (old @light).tick(felt > @nerve)
+  claim @is_in_bay == spot.is_in_bay()
+  claim @arrivals == old @arrivals + Int(@is_in_bay and not old @is_in_bay)
+  claim @nerve == old @nerve and @began_in_bay == old @began_in_bay
+
+  @light = @light.tick(felt > @nerve)
+  if spot.is_in_bay() and not @is_in_bay { @arrivals += 1 }
+  if @is_in_bay and not spot.is_in_bay() { @departures += 1 }
+  @is_in_bay = spot.is_in_bay()
+}
+
+// This loop runs on the GPU.
+pub fn tick_all(edit plankton: [Plankter], spots: [Spot], flows: [Flow]) {
+  require spots.size == plankton.size and flows.size == chart.cell_count
+  spec before = old plankton
+
+  // Each plankter answers to the shear at its own spot, and is counted on that side of the inlet.
+  claim every k in 0..spots.size {
+    plankton[k].light == before[k].light.tick(shear.at(flows, spots[k]) > before[k].nerve)
+      and plankton[k].is_in_bay == spots[k].is_in_bay()
+  }
+
+  // Water that moves all together sets nobody off.
+  claim if flows.all(flow => flow == flows[0]) {
+    every k in 0..spots.size {
+      if plankton[k].light.phase == :flashing { before[k].light.phase == :flashing }
+    }
+  }
+
+  parallel.each_index(plankton.size, k => plankton[k].tick(spots[k], shear.at(flows, spots[k])))
+}
