@@ -30,8 +30,8 @@ pub fn Census.of(plankton: [Plankter]) -> Census {
   claim result.flashing == in_bay(plankton, :flashing)
   claim result.resting == in_bay(plankton, :resting)
   claim result.founders == plankton.count(one => one.began_in_bay)
-  claim result.arrivals == plankton.sum(one => Int(one.arrivals))
-  claim result.departures == plankton.sum(one => Int(one.departures))
+  claim result.arrivals == plankton.sum(one => Int(one.arrivals()))
+  claim result.departures == plankton.sum(one => Int(one.departures()))
 
   var census = Census {}
   for one in plankton { census.include(one) }
@@ -40,8 +40,8 @@ pub fn Census.of(plankton: [Plankter]) -> Census {
 
 fn Census.include(edit self, one: Plankter) {
   @founders += Int(one.began_in_bay)
-  @arrivals += one.arrivals
-  @departures += one.departures
+  @arrivals += one.arrivals()
+  @departures += one.departures()
   if not one.is_in_bay { return }
 
   match one.light.phase {

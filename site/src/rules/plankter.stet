@@ -1,5 +1,5 @@
 // What happens to each plankter on a tick. Wherever the currents put it, these rules hold.
-import parallel
+import gpu
 import ./chart { Spot }
 import ./light { Light }
 import ./shear { Flow }
@@ -7,31 +7,37 @@ import ./shear { Flow }
 // The most shear that a plankter will bear without flashing.
 pub type Nerve = i32 where it >= 0
 
-// `arrivals` and `departures` count its crossings of the inlet, into the bay and out of it.
+// A round trip takes a plankter through the inlet, and back to the side where it began.
 pub type Plankter {
   pub readonly light: Light,
   pub readonly nerve: Nerve,
   pub readonly began_in_bay: Bool,
   pub readonly is_in_bay: Bool,
-  pub readonly arrivals: u32 = 0,
-  pub readonly departures: u32 = 0,
+  round_trips: u32 = 0,
 }
-  claim Int(@is_in_bay) == Int(@began_in_bay) + @arrivals - @departures
 
 pub fn Plankter.new(nerve: Nerve, spot: Spot) -> Plankter {
   Plankter { light: Light(), nerve, began_in_bay: spot.is_in_bay(), is_in_bay: spot.is_in_bay() }
 }
 
+pub fn Plankter.arrivals(self) -> Int { @round_trips + Int(@is_in_bay and not @began_in_bay) }
+pub fn Plankter.departures(self) -> Int { @round_trips + Int(@began_in_bay and not @is_in_bay) }
+
 // Moves the plankter on by a tick, at the end of which it's at `spot` and feels the shear `felt`.
 pub fn Plankter.tick(edit self, spot: Spot, felt: i32) {
   claim @light == (old @light).tick(felt > @nerve)
   claim @is_in_bay == spot.is_in_bay()
-  claim @arrivals == old @arrivals + Int(@is_in_bay and not old @is_in_bay)
   claim @nerve == old @nerve and @began_in_bay == old @began_in_bay
 
+  // Each crossing is counted once. It would take over four years of ticks to fill the counter.
+  claim if old @round_trips < u32.max_value() {
+    @arrivals() == old @arrivals() + Int(@is_in_bay and not old @is_in_bay)
+      and @departures() == old @departures() + Int(old @is_in_bay and not @is_in_bay)
+  }
+
   @light = @light.tick(felt > @nerve)
-  if spot.is_in_bay() and not @is_in_bay { @arrivals += 1 }
-  if @is_in_bay and not spot.is_in_bay() { @departures += 1 }
+  is_home_again = @is_in_bay != @began_in_bay and spot.is_in_bay() == @began_in_bay
+  if is_home_again { @round_trips = @round_trips.saturating_add(1) }
   @is_in_bay = spot.is_in_bay()
 }
 
@@ -53,5 +59,5 @@ pub fn tick_all(edit plankton: [Plankter], spots: [Spot], flows: [Flow]) {
     }
   }
 
-  parallel.each_index(plankton.size, k => plankton[k].tick(spots[k], shear.at(flows, spots[k])))
+  gpu.each(edit plankton, (k, edit one) => one.tick(spots[k], shear.at(flows, spots[k])))
 }

@@ -12,5 +12,5 @@ test "a plankter flashes only when the shear is more than it can bear" {
 test "each crossing of the inlet is counted once" {
   var one = Plankter(100, inside)
   for spot in [inside, outside, outside, inside, inside, outside] { one.tick(spot, 0) }
-  expect (one.arrivals, one.departures, one.is_in_bay) == (1, 2, false)
+  expect (one.arrivals(), one.departures(), one.is_in_bay) == (1, 2, false)
 }
