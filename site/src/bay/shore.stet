@@ -1,0 +1,82 @@
+// The shape of the land, which the viewer can add to and dig away.
+//
+// A height is roughly the distance from the water's edge, in cells. It's positive on land and
+// negative under water, so every bank slopes, and a narrow channel is also a shallow one.
+import shading { Vec2, vec2 }
+import ../rules/chart
+import ./shapes { cell_at, center_of, distance_to_stroke, rough_noise, world_size }
+
+pub const brush_radius: F32 = 7
+
+// A stroke of the brush shapes the sea bed this far from its middle.
+const brush_reach: F32 = 32
+pub const deepest: F32 = brush_reach - brush_radius
+
+// The brush stays inside these corners, so the bay's only way out is to the east, and there's
+// always open sea beyond it.
+const brush_top_left: Vec2 = vec2(14, 14)
+const brush_bottom_right: Vec2 = vec2(F32(chart.inlet_column) + 28, world_size.y - 14)
+
+// `wild` is the lowest that the ground has ever been here. Trees only grow where that's dry.
+pub data Ground { height: F32, wild: F32 }
+pub Ground is vector
+
+pub type Shore { pub readonly cells: List<Ground> } where cells.size == chart.cell_count
+
+pub fn Shore.new() -> Shore {
+  cells = List.filled_by(chart.cell_count, k => {
+    height = natural_height(center_of(k % chart.columns, k / chart.columns))
+    Ground { height, wild: height }
+  })
+
+  Shore { cells }
+}
+
+// A lagoon with two islets, which opens to the sea between two headlands.
+fn natural_height(at: Vec2) -> F32 {
+  lagoon = blend(
+    distance_to_stroke(at, vec2(140, 98), vec2(186, 110)) - 86,
+    distance_to_stroke(at, vec2(66, 78), vec2(84, 142)) - 54,
+  )
+
+  mouth = distance_to_stroke(at, vec2(200, 108), vec2(400, 108)) - 40
+  sea = 312 - at.x - (at.y - 108).abs() * 0.08
+  islets = max(11 - (at - vec2(92, 66)).length(), 8 - (at - vec2(176, 156)).length())
+  raggedness = (rough_noise(at / 30 + vec2(3, 8)) - 0.5) * 22
+  max(max(blend(blend(lagoon, mouth), sea) + raggedness, islets + raggedness * 0.7), -deepest)
+}
+
+// The lower of two heights, with the corner between them rounded off.
+fn blend(a: F32, b: F32) -> F32 {
+  overlap = max(1 - (a - b).abs() / 20, 0)
+  min(a, b) - overlap * overlap * 5
+}
+
+pub fn Shore.height_at(self, at: Vec2) -> F32 {
+  (column, row) = cell_at(at)
+  @cells[chart.index_of(column, row)].height
+}
+
+pub type Earthwork = heap | dig
+
+// Heaps up a sandbar along a stroke, or digs a channel there.
+pub fn Shore.reshape(edit self, work: Earthwork, from: Vec2, to: Vec2) {
+  (start, end) = (within_reach(from), within_reach(to))
+  (left, top) = cell_at(start.min(end) - brush_reach)
+  (right, bottom) = cell_at(start.max(end) + brush_reach)
+  for row in top..=bottom {
+    for column in left..=right {
+      inside = brush_radius - distance_to_stroke(center_of(column, row), start, end)
+      edit ground = @cells[chart.index_of(column, row)]
+      ground.height = match work {
+        :heap => max(ground.height, inside)
+        :dig => min(ground.height, -inside)
+      }
+
+      ground.wild = min(ground.wild, ground.height)
+    }
+  }
+}
+
+// The nearest place to `at` where the brush can go.
+pub fn within_reach(at: Vec2) -> Vec2 { at.max(brush_top_left).min(brush_bottom_right) }
