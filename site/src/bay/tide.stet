@@ -1,0 +1,127 @@
+// The tide. The open sea rises and falls by the clock, and the bay follows as fast as water can run
+// in and out over the sea bed. Nothing here knows where the inlet is, so a channel of any shape
+// holds the tide back just by being narrow and shallow.
+//
+// A level is a share of the bay's depth, above or below its mean.
+import math { tau }
+import shading { saturate }
+import ../rules/chart
+import ./shore { Shore, deepest }
+
+pub const period_seconds = 60.0
+pub const high_water: F32 = 0.2
+
+// The tide changes gently from place to place, so it's worked out on plots of several cells.
+pub const plot_size = 6
+pub const plot_columns = chart.columns / plot_size
+const plot_count = plot_columns * (chart.rows / plot_size)
+const first_sea_column = plot_columns - 8
+
+// These are in plots and seconds. Much more gravity would send a wave across a whole plot in one
+// tick, which is unstable.
+const gravity: F32 = 1300
+const bed_friction: F32 = 2
+
+// `wetness` is the share of the plot that's under water, and `openness` is how freely water crosses
+// it. `east` and `south` are the flows to the next plots, and `rise` is how fast the level goes up.
+data Plot {
+  wetness: F32 = 0,
+  openness: F32 = 0,
+  level: F32 = 0,
+  rise: F32 = 0,
+  east: F32 = 0,
+  south: F32 = 0,
+}
+
+pub type Tide { plots: List<Plot>, time: F64 = 0.0 } where plots.size == plot_count
+
+pub fn Tide.new(shore: Shore) -> Tide {
+  var tide = Tide { plots: List.filled(plot_count, Plot {}) }
+  tide.survey(shore)
+  tide
+}
+
+pub inline fn plot_of(column: Int, row: Int) -> Int {
+  row / plot_size * plot_columns + column / plot_size
+}
+
+// Call this whenever the shore has changed.
+pub fn Tide.survey(edit self, shore: Shore) {
+  for edit plot in @plots { (plot.wetness, plot.openness) = (0, 0) }
+
+  share = 1 / F32(plot_size * plot_size)
+  for k, ground in shore.cells {
+    if ground.height >= 0 { continue }
+    depth = saturate(-ground.height / deepest)
+    edit plot = @plots[plot_of(k % chart.columns, k / chart.columns)]
+    plot.wetness += share
+    plot.openness += share * depth * depth
+  }
+}
+
+pub fn Tide.step(edit self, seconds: F32) {
+  @time += seconds
+  for k in 0..plot_count {
+    plot = @plots[k]
+    if (k + 1) % plot_columns != 0 {
+      @plots[k].east = next_flow(plot.east, plot, @plots[k + 1], seconds)
+    }
+
+    if k + plot_columns < plot_count {
+      @plots[k].south = next_flow(plot.south, plot, @plots[k + plot_columns], seconds)
+    }
+  }
+
+  @fill_plots(seconds)
+}
+
+// Water runs downhill, and the sea bed slows it.
+fn next_flow(flow: F32, from: Plot, to: Plot, seconds: F32) -> F32 {
+  openness = min(from.openness, to.openness)
+  if openness == 0 { return 0 }
+  flow + (gravity * openness * (from.level - to.level) - bed_friction * flow) * seconds
+}
+
+fn Tide.fill_plots(edit self, seconds: F32) {
+  sea_level = @sea_level()
+  for k in 0..plot_count {
+    from_west = if k % plot_columns > 0 { @plots[k - 1].east } else { 0 }
+    from_north = if k >= plot_columns { @plots[k - plot_columns].south } else { 0 }
+    edit plot = @plots[k]
+    if k % plot_columns >= first_sea_column {
+      plot.level = sea_level
+    } else if plot.wetness > 0 {
+      plot.rise = (from_west + from_north - plot.east - plot.south) / plot.wetness
+      plot.level += plot.rise * seconds
+    }
+  }
+}
+
+// How fast each plot is rising. Find a cell's plot with `plot_of`.
+pub fn Tide.rises(self) -> List<F32> { @plots.map(plot => plot.rise) }
+
+pub fn Tide.sea_level(self) -> F32 { high_water * F32((@time / period_seconds * tau).sin()) }
+
+// The mean level of the water west of the inlet.
+pub fn Tide.bay_level(self) -> F32 {
+  var volume: F32 = 0, area: F32 = 0
+  for k, plot in @plots {
+    if k % plot_columns * plot_size >= chart.inlet_column { continue }
+    volume += plot.level * plot.wetness
+    area += plot.wetness
+  }
+
+  if area > 0 { volume / area } else { 0 }
+}
+
+pub table Stage | label: Str {
+  flood         | "Tide rising"
+  high          | "High tide"
+  ebb           | "Tide falling"
+  low           | "Low tide"
+}
+
+pub fn Tide.stage(self) -> Stage {
+  quarters = (@time / period_seconds * 4.0).round().to_int_clamped()
+  Stage.all[quarters.floor_mod(4)]
+}
