@@ -1,0 +1,39 @@
+// The whole simulation: the shore, the tide, the water and the plankton in it.
+import gpu
+import shading { Vec2 }
+import ./shore { Earthwork, Shore }
+import ./swarm { Population, Swarm }
+import ./tide { Tide }
+import ./water { Stirrer, Water }
+
+pub const ticks_per_second = 60
+pub const tick_seconds: F32 = 1 / F32(ticks_per_second)
+
+pub type Bay {
+  pub readonly shore: Shore,
+  pub readonly tide: Tide,
+  pub readonly water: Water,
+  pub readonly swarm: Swarm,
+  pub readonly ticks: Int = 0,
+}
+
+pub fn Bay.new(take shore: Shore, population: Population) -> Bay {
+  (tide, water) = (Tide(shore), Water(shore))
+  swarm = Swarm(population, water.ground)
+  Bay { shore, tide, water, swarm }
+}
+
+pub fn Bay.time(self) -> F32 { F32(@ticks) * tick_seconds }
+
+pub fn Bay.reshape(edit self, work: Earthwork, from: Vec2, to: Vec2) {
+  @shore.reshape(work, from, to)
+  @tide.survey(@shore)
+  @water.survey(@shore)
+}
+
+pub fn Bay.tick(edit self, stirrers: [Stirrer]) {
+  @ticks += 1
+  @tide.step(tick_seconds)
+  @water.step(@tide, gpu.Buffer.of(stirrers), @time(), tick_seconds)
+  @swarm.step(@water, 0.004, @ticks, tick_seconds)
+}

@@ -1,0 +1,60 @@
+import shading { vec2 }
+import ../rules/light { Phase }
+import ./helpers { shore_with_gap }
+import ./swarm { place_of }
+
+fn drift(edit bay: Bay, seconds: Int) {
+  for _ in 0..seconds * ticks_per_second { bay.tick([]) }
+}
+
+// Drags a paddle east through the middle of the bay for a second.
+fn sweep(edit bay: Bay) {
+  for k in 0..60 {
+    at = vec2(120 + F32(k), 100)
+    bay.tick([Stirrer { from: at, to: at, radius: 4, velocity: vec2(60, 0) }])
+  }
+}
+
+fn places_of(bay: Bay, phase: Phase) -> List<Vec2> {
+  var places = List<Vec2>()
+  for k, one in bay.swarm.plankton.items() {
+    if one.is_in_bay and one.light.phase == phase {
+      places.push(place_of(bay.swarm.spots.items()[k]))
+    }
+  }
+
+  places
+}
+
+test "a paddle lights the plankton along its path, and leaves the far water dark" {
+  var bay = Bay(Shore(), 20_000)
+  sweep(edit bay)
+  flashes = places_of(bay, :flashing)
+  expect flashes.size > 200
+  expect flashes.all(at => 95 < at.x < 205 and 75 < at.y < 125)
+  expect bay.swarm.census().flashing == flashes.size
+  expect bay.swarm.census().ready == places_of(bay, :ready).size
+}
+
+test "plankton slide off a new sandbar" {
+  var bay = Bay(Shore(), 20_000)
+  bay.reshape(:heap, vec2(150, 80), vec2(150, 120))
+  expect places_of(bay, :ready).count(at => bay.shore.height_at(at) > 0) > 100
+  drift(edit bay, 2)
+  expect places_of(bay, :ready).count(at => bay.shore.height_at(at) > 0) == 0
+}
+
+// The percentage of its plankton that a bay loses in the eight seconds when the ebb is strongest.
+fn percent_lost_on_the_ebb(shore: Shore) -> F64 {
+  var bay = Bay(shore, 4000)
+  for _ in 0..29 * ticks_per_second { bay.tide.step(tick_seconds) }
+  drift(edit bay, 8)
+  census = bay.swarm.census()
+  100.0 - 100.0 * F64(census.population()) / F64(census.founders)
+}
+
+test "a narrow inlet keeps the ebb from flushing the plankton out" {
+  set_time_limit(5m)
+  (wide, narrow) = (percent_lost_on_the_ebb(Shore()), percent_lost_on_the_ebb(shore_with_gap(16)))
+  expect wide > 8.0 and narrow < wide / 5.0
+}
