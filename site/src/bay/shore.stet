@@ -36,12 +36,12 @@ pub fn Shore.new() -> Shore {
 fn natural_height(at: Vec2) -> F32 {
   lagoon = blend(
     distance_to_stroke(at, vec2(140, 98), vec2(186, 110)) - 86,
-    distance_to_stroke(at, vec2(66, 78), vec2(84, 142)) - 54,
+    distance_to_stroke(at, vec2(71, 78), vec2(84, 142)) - 54,
   )
 
   mouth = distance_to_stroke(at, vec2(200, 108), vec2(400, 108)) - 40
   sea = 312 - at.x - (at.y - 108).abs() * 0.08
-  islets = max(11 - (at - vec2(92, 66)).length(), 8 - (at - vec2(176, 156)).length())
+  islets = max(16 - (at - vec2(92, 66)).length(), 13 - (at - vec2(176, 152)).length())
   raggedness = (rough_noise(at / 30 + vec2(3, 8)) - 0.5) * 22
   max(max(blend(blend(lagoon, mouth), sea) + raggedness, islets + raggedness * 0.7), -deepest)
 }

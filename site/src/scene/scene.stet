@@ -1,0 +1,45 @@
+// Draws a frame, from the water up.
+import browser
+import graphics { Frame, Grid }
+import shading { Rgb, Vec2, black, noise }
+import ../bay/shore { Ground }
+import ../bay/tide { high_water }
+import ../world { World }
+import ./beach
+import ./framing { Framing }
+import ./night { Night, ground_at, moonlight, toward_moon }
+import ./sea
+
+pub fn draw(world: World, canvas: HTMLCanvasElement) {
+  frame = Frame.new(canvas)
+  bay = world.bay
+  night = Night {
+    framing: Framing(F32(frame.width), F32(frame.height)),
+    time: bay.time(),
+    bay_tide: bay.tide.bay_level() / high_water,
+    sea_tide: bay.tide.sea_level() / high_water,
+  }
+
+  frame.render_to_screen(black, (edit pass) => {
+    pass.camera = night.framing.camera
+    pass.fill(pixel => land_and_water(night.framing.place_of(pixel), night, bay.water.ground))
+  })
+}
+
+fn land_and_water(at: Vec2, night: Night, grounds: Grid<Ground>) -> Rgb {
+  ground = ground_at(grounds, at)
+  dryness = ground.height - night.waterline(at) + (noise(at / 4) - 0.5) * 1.6
+  land_share = night.framing.cover(-dryness)
+  var color = black
+  if land_share > 0 {
+    tilt = (ground.height - ground_at(grounds, at + toward_moon * 3).height) / 3
+    color += beach.color(at, ground, dryness, tilt) * moonlight * (0.1 * land_share)
+  }
+
+  if land_share < 1 {
+    slope = sea.wave_slope(at, night.time)
+    color += sea.color(at, max(-dryness, 0), slope, night.time) * (1 - land_share)
+  }
+
+  color
+}
