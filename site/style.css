@@ -1,6 +1,8 @@
 @import "stet/look";
 @palette { color: #38bdf8 }
 
-html, body { height: 100%; overflow: hidden; background: #030a18; }
-canvas { position: fixed; inset: 0; width: 100%; height: 100%; touch-action: none; }
+:root { --font-size: 14px; }
+html, body { height: 100%; overflow: hidden; background: #030a18; user-select: none; }
+canvas { position: fixed; inset: 0; width: 100%; height: 100%; touch-action: none; cursor: crosshair; }
 .alert { position: fixed; top: 45%; left: 50%; translate: -50%; }
+.glass { border: 1px solid #7dd3fc1f; border-radius: 12px; background: #030914c4; }

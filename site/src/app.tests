@@ -1,5 +1,5 @@
-import test_tabs { open_tab, wait }
-import ./tabs { color_at, open_bay }
+import test_tabs { css, open_tab, wait }
+import ./tabs { color_at, drag_along, look, open_bay, pass_time, point_at }
 
 with test_tabs
 
@@ -10,8 +10,42 @@ test "a browser without a GPU is told so" {
 }
 
 test "the first screen has dark blue water and a pale beach" {
+  set_time_limit(3m)
   tab = open_bay()
   (water, sand) = (color_at(tab, 200, 100), color_at(tab, 288, 60))
   expect water.red < 15 and 20 < water.blue < 50
   expect sand.red > 35
+}
+
+test "a hand leaves a blue wake, and the water elsewhere stays dark" {
+  set_time_limit(3m)
+  tab = open_bay()
+  drag_along(tab, List.filled_by(8, k => (180.0 + F64(k) * 7.0, 70.0)))
+  look(tab)
+  wake = color_at(tab, 205, 70)
+  expect wake.blue > 130 and wake.red < wake.green < wake.blue
+  expect color_at(tab, 220, 146).blue < 50
+}
+
+test "a tool is chosen by its button or its key" {
+  tab = open_tab("/")
+  expect tab.texts(css("[aria-pressed=true]")) == ["Hand"]
+  tab.click("Oar")
+  expect tab.texts(css("[aria-pressed=true]")) == ["Oar"]
+  expect tab.is_visible("Pull a short stroke, and watch its eddies wander.")
+  tab.press("1")
+  expect tab.is_visible("Drag to trail your fingers through the water.")
+}
+
+test "the hand, and then the oar, is drawn at the pointer" {
+  set_time_limit(3m)
+  tab = open_bay()
+  point_at(tab, 200, 70)
+  wait(50ms)
+
+  // The palm is ahead of the pointer, and the oar's shaft is off to its right.
+  expect color_at(tab, 207, 80).red > 35 and color_at(tab, 188, 79).red < 20
+  tab.press("2")
+  wait(50ms)
+  expect color_at(tab, 207, 80).red < 20 and color_at(tab, 188, 79).red > 35
 }

@@ -3,6 +3,7 @@ import browser
 import gpu
 import graphics
 import ./bay/bay { ticks_per_second }
+import ./input
 import ./scene/scene
 import ./world { World }
 
@@ -41,14 +42,14 @@ task run_world {
     now = await Window.next_frame()
     ticks_due = min(ticks_due + (now - last_frame) / tick_ms, most_ticks_per_frame + 0.25)
     last_frame = now
-    if ticks_due < 1.0 { continue }
+    ticks = ticks_due.to_int_clamped()
+    if ticks == 0 { continue }
 
-    while ticks_due >= 1.0 {
-      world.tick()
-      ticks_due -= 1.0
-    }
+    input.pass_to(edit world)
+    for _ in 0..ticks { world.tick() }
+    ticks_due -= F64(ticks)
 
     graphics.resize_to_display(canvas, most_pixels: 2_500_000)
-    scene.draw(world, canvas)
+    scene.draw(world, canvas, ticks)
   }
 }

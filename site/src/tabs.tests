@@ -1,8 +1,6 @@
 // Helpers for tests that open the page. Places are in the chart's cells.
 import test_tabs { BrowserTab, css, open_blank_tab, wait }
 
-const pixels_per_cell = 2.5
-
 pub data Color { red: Int, green: Int, blue: Int }
 
 pub fn open_bay() -> BrowserTab {
@@ -14,7 +12,36 @@ pub fn open_bay() -> BrowserTab {
   tab
 }
 
+fn pixels_per_cell(tab: BrowserTab) -> F64 { tab.bounding_box(css("canvas")).width / 384.0 }
+
 pub fn color_at(tab: BrowserTab, x: F64, y: F64) -> Color {
-  seen = tab.color_at(css("canvas"), x * pixels_per_cell, y * pixels_per_cell)
+  seen = tab.color_at(css("canvas"), x * pixels_per_cell(tab), y * pixels_per_cell(tab))
   Color { red: seen.r, green: seen.g, blue: seen.b }
+}
+
+// The tests' GPU draws slowly, so this lets time pass without drawing.
+pub fn pass_time(tab: BrowserTab, time: Duration) {
+  tab.set_gpu_drawing(false)
+  wait(time)
+}
+
+// Draws enough frames for the plankton's streaks to build up.
+pub fn look(tab: BrowserTab) {
+  tab.set_gpu_drawing(true)
+  wait(400ms)
+}
+
+pub fn point_at(tab: BrowserTab, x: F64, y: F64) {
+  tab.point_at(css("canvas"), x * pixels_per_cell(tab), y * pixels_per_cell(tab))
+}
+
+// Presses at the first place and moves through the others, ten of them a second.
+pub fn drag_along(tab: BrowserTab, places: [(F64, F64)]) {
+  for k, (x, y) in places {
+    point_at(tab, x, y)
+    if k == 0 { tab.pointer_down() }
+    pass_time(tab, 100ms)
+  }
+
+  tab.pointer_up()
 }

@@ -1,10 +1,23 @@
 // The bay, and everything that stirs it.
-import ./bay/bay { Bay }
+import shading { Vec2 }
+import ./bay/bay { Bay, tick_seconds }
 import ./bay/shore { Shore }
 import ./bay/swarm { Population }
+import ./bay/water { Stirrer }
+import ./visitors/hand { Hand, Tool }
 
-pub type World { pub readonly bay: Bay }
+pub type World { pub readonly bay: Bay, pub readonly hand: Hand = Hand() }
 
 pub fn World.new(population: Population) -> World { World { bay: Bay(Shore(), population) } }
 
-pub fn World.tick(edit self) { @bay.tick([]) }
+pub fn World.hold(edit self, tool: Tool) { @hand.tool = tool }
+
+pub fn World.point(edit self, at: Vec2, is_pressed: Bool) { @hand.point(at, is_pressed) }
+
+pub fn World.stop_pointing(edit self) { @hand.withdraw() }
+
+pub fn World.tick(edit self) {
+  var stirrers = List<Stirrer>()
+  @hand.step(tick_seconds, edit stirrers)
+  @bay.tick(stirrers)
+}

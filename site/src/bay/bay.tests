@@ -26,12 +26,14 @@ fn places_of(bay: Bay, phase: Phase) -> List<Vec2> {
   places
 }
 
-test "a paddle lights the plankton along its path, and leaves the far water dark" {
+test "a paddle lights the plankton along its path, and leaves the open water beyond it dark" {
   var bay = Bay(Shore(), 20_000)
   sweep(edit bay)
   flashes = places_of(bay, :flashing)
   expect flashes.size > 200
-  expect flashes.all(at => 95 < at.x < 205 and 75 < at.y < 125)
+
+  // Water also shears where it slides along a bank.
+  expect flashes.all(at => (95 < at.x < 205 and 75 < at.y < 125) or bay.shore.height_at(at) > -4)
   expect bay.swarm.census().flashing == flashes.size
   expect bay.swarm.census().ready == places_of(bay, :ready).size
 }

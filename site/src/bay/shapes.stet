@@ -23,3 +23,9 @@ pub fn rough_noise(at: Vec2) -> F32 {
   finer = at.rotate(turn)
   noise(at) * 0.57 + noise(finer) * 0.29 + noise(finer.rotate(turn)) * 0.14
 }
+
+// The lower of two numbers, with the corner rounded off where they're within `softness`.
+pub fn smooth_min(a: F32, b: F32, softness: F32) -> F32 {
+  overlap = max(1 - (a - b).abs() / softness, 0)
+  min(a, b) - overlap * overlap * softness / 4
+}

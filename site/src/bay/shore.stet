@@ -4,7 +4,7 @@
 // negative under water, so every bank slopes, and a narrow channel is also a shallow one.
 import shading { Vec2, vec2 }
 import ../rules/chart
-import ./shapes { cell_at, center_of, distance_to_stroke, rough_noise, world_size }
+import ./shapes { cell_at, center_of, distance_to_stroke, rough_noise, smooth_min, world_size }
 
 pub const brush_radius: F32 = 7
 
@@ -46,11 +46,8 @@ fn natural_height(at: Vec2) -> F32 {
   max(max(blend(blend(lagoon, mouth), sea) + raggedness, islets + raggedness * 0.7), -deepest)
 }
 
-// The lower of two heights, with the corner between them rounded off.
-fn blend(a: F32, b: F32) -> F32 {
-  overlap = max(1 - (a - b).abs() / 20, 0)
-  min(a, b) - overlap * overlap * 5
-}
+// Joins two stretches of water, and rounds off the land between them.
+fn blend(a: F32, b: F32) -> F32 { smooth_min(a, b, 20) }
 
 pub fn Shore.height_at(self, at: Vec2) -> F32 {
   (column, row) = cell_at(at)

@@ -23,8 +23,8 @@ pub const far_away = Spot {
 
 // The gentlest and the strongest shear that it takes to set a plankter off, as the difference in
 // speed between two cells that are side by side.
-const most_timid: F32 = 1.3
-const boldest: F32 = 5
+const most_timid: F32 = 0.8
+const boldest: F32 = 14
 
 // How fast a plankter darts about by itself, in cells a second.
 const darting_speed: F32 = 6
@@ -43,8 +43,11 @@ pub fn Swarm.new(population: Population, ground: Grid<Ground>) -> Swarm {
 pub inline fn luck(k: Int, draw: u32) -> F32 { random(u32.wrap(k) +% draw *% 2_654_435_761) }
 
 fn nerve_of(k: Int) -> Nerve {
+  // Most are timid, and light the edges of eddies. A bold few save their light for the oar itself.
+  boldness = luck(k, 0) * 0.03 + luck(k, 0).powi(6) * 0.97
+
   // The rules compare cells that are two apart, and square the difference.
-  difference = mix(most_timid, boldest, luck(k, 0)) * 2 * speed_scale
+  difference = mix(most_timid, boldest, boldness) * 2 * speed_scale
   i32((difference * difference).to_int_clamped(0, 1_000_000))
 }
 

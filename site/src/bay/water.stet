@@ -14,7 +14,7 @@ import ./tide { Tide, plot_of }
 pub const coast_current: Vec2 = vec2(0, 9)
 
 // The share of its speed that the water loses to the sea bed in a second.
-const drag: F32 = 0.07
+const drag: F32 = 0.05
 
 // On each tick, water inside a stirrer gets this much of the way to the stirrer's velocity.
 const firmest_grip: F32 = 0.5
@@ -86,7 +86,7 @@ pub fn Stirrer.grip(self, at: Vec2) -> F32 {
 
 // Light airs that keep the bay slowly turning, too gently to make it glow.
 fn breeze(at: Vec2, time: F32) -> Vec2 {
-  vec2(sin(at.y / 31 + time / 23), sin(at.x / 37 - time / 29)) * 0.25
+  vec2(sin(at.y / 31 + time / 23), sin(at.x / 37 - time / 29)) * 0.18
 }
 
 // Bends the pushed water around the land, so that a cell only gains what the tide brings it.

@@ -13,7 +13,7 @@ fn moved(from: Spot, to: Spot, stirred_ticks: Int) -> Plankter {
 test "a census counts those in the bay, whether it's taken whole or in batches" {
   plankton = List.filled(1, moved(bay, bay, 0))
     + List.filled(2, moved(bay, bay, 1))
-    + List.filled(4, moved(sea, bay, 200))
+    + List.filled(4, moved(sea, bay, 300))
     + List.filled(8, moved(bay, sea, 1))
     + List.filled(16, moved(sea, sea, 0))
 

@@ -1,7 +1,7 @@
 // One plankter's store of light. A flash spends all of it, and a rest builds it up again. Time is
 // counted in ticks, and there are 60 to a second.
 
-pub const flash_ticks = 150
+pub const flash_ticks = 200
 pub const rest_ticks = 600
 
 // A rest adds one unit of light on each tick.

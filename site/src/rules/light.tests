@@ -4,13 +4,13 @@ test "a plankter that's left alone stays ready" {
   expect light == Light()
 }
 
-test "endless stirring gives flashes of two and a half seconds, with rests of ten between them" {
+test "endless stirring gives flashes of 200 ticks, with rests of 600 between them" {
   var light = Light(), phases = List<Phase>()
-  for _ in 0..1502 {
+  for _ in 0..1602 {
     light = light.tick(true)
     phases.push(light.phase)
   }
 
-  cycle = List.filled(150, Phase.flashing) + List.filled(600, Phase.resting) + [Phase.ready]
+  cycle = List.filled(200, Phase.flashing) + List.filled(600, Phase.resting) + [Phase.ready]
   expect phases == cycle + cycle
 }

@@ -26,3 +26,6 @@ pub inline fn ground_at(ground: Grid<Ground>, at: Vec2) -> Ground {
   beyond = (at - at.max(Vec2.zero()).min(world_size)).length()
   nearest + beyond * (1 - exposure(at + vec2(35, 0)))
 }
+
+// Lets bright light fade gently toward white, and leaves dim light as it is.
+pub fn as_seen(light: Rgb) -> Rgb { light.map(amount => 1 - (-amount).exp()) }

@@ -7,11 +7,14 @@ import ../bay/tide { high_water }
 import ../world { World }
 import ./beach
 import ./framing { Framing }
-import ./night { Night, ground_at, moonlight, toward_moon }
+import ./glow { Glow }
+import ./night { Night, as_seen, ground_at, moonlight, toward_moon }
 import ./sea
+import ./tools
 
-pub fn draw(world: World, canvas: HTMLCanvasElement) {
-  frame = Frame.new(canvas)
+// `ticks` is how many have passed since the last frame.
+pub fn draw(world: World, canvas: HTMLCanvasElement, ticks: Int) {
+  var frame = Frame.new(canvas)
   bay = world.bay
   night = Night {
     framing: Framing(F32(frame.width), F32(frame.height)),
@@ -20,26 +23,30 @@ pub fn draw(world: World, canvas: HTMLCanvasElement) {
     sea_tide: bay.tide.sea_level() / high_water,
   }
 
+  glow = Glow.draw(edit frame, bay, ticks)
   frame.render_to_screen(black, (edit pass) => {
     pass.camera = night.framing.camera
-    pass.fill(pixel => land_and_water(night.framing.place_of(pixel), night, bay.water.ground))
+    pass.fill(pixel => land_and_water(night.framing.place_of(pixel), night, glow, bay.water.ground))
+    tools.draw(edit pass, world.hand, night.framing, glow)
   })
 }
 
-fn land_and_water(at: Vec2, night: Night, grounds: Grid<Ground>) -> Rgb {
+fn land_and_water(at: Vec2, night: Night, glow: Glow, grounds: Grid<Ground>) -> Rgb {
   ground = ground_at(grounds, at)
   dryness = ground.height - night.waterline(at) + (noise(at / 4) - 0.5) * 1.6
   land_share = night.framing.cover(-dryness)
   var color = black
   if land_share > 0 {
     tilt = (ground.height - ground_at(grounds, at + toward_moon * 3).height) / 3
-    color += beach.color(at, ground, dryness, tilt) * moonlight * (0.1 * land_share)
+    color += beach.color(at, ground, dryness, tilt) * (moonlight * 0.1 + glow.nearby(at))
+      * land_share
   }
 
   if land_share < 1 {
     slope = sea.wave_slope(at, night.time)
-    color += sea.color(at, max(-dryness, 0), slope, night.time) * (1 - land_share)
+    plankton = glow.in_water(at + slope, night.framing.pixel)
+    color += (sea.color(at, max(-dryness, 0), slope, night.time) + plankton) * (1 - land_share)
   }
 
-  color
+  as_seen(color)
 }

@@ -1,0 +1,53 @@
+// What the viewer has done since the last frame. Every move is kept, so that even a click that's
+// over between two frames reaches the world.
+import shading { Vec2, vec2 }
+import ./scene/framing { Framing }
+import ./visitors/hand { Tool }
+import ./world { World }
+
+type Move = hover(Vec2) | drag(Vec2) | leave
+
+pub var tool = Tool.fingers
+var moves: List<Move> = []
+
+// The pointer that's pressed. Other fingers are ignored until it's lifted.
+var pressing: Int? = none
+
+pub fn choose(chosen: Tool) { @tool = chosen }
+
+pub fn press(event: PointerEvent) {
+  if @pressing is none and event.button == 0 { @pressing = event.id }
+  follow(event)
+}
+
+pub fn follow(event: PointerEvent) {
+  if is_second_finger(event) { return }
+  size = vec2(F32(max(event.width, 1.0)), F32(max(event.height, 1.0)))
+  at = Framing(size.x, size.y).place_at(vec2(F32(event.x), F32(event.y)) / size)
+  @moves.push(if @pressing is none { :hover(at) } else { :drag(at) })
+}
+
+pub fn release(event: PointerEvent) {
+  if is_second_finger(event) { return }
+  @pressing = none
+  follow(event)
+}
+
+pub fn leave(event: PointerEvent) {
+  if is_second_finger(event) { return }
+  @pressing = none
+  @moves.push(:leave)
+}
+
+fn is_second_finger(event: PointerEvent) -> Bool { @pressing is some(first) and first != event.id }
+
+pub fn pass_to(edit world: World) {
+  world.hold(@tool)
+  for move in replace(edit @moves, []) {
+    match move {
+      :hover(at) => world.point(at, false)
+      :drag(at) => world.point(at, true)
+      :leave => world.stop_pointing()
+    }
+  }
+}

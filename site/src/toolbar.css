@@ -1,0 +1,16 @@
+footer {
+  position: fixed;
+  inset: auto 0 0.6rem;
+  display: grid;
+  justify-items: center;
+  gap: 0.35rem;
+  pointer-events: none;
+}
+
+p { margin: 0 1rem; text-align: center; color: #b4cbe2; text-shadow: 0 0 4px black, 0 0 8px black; }
+.tray { display: flex; gap: 2px; padding: 4px; pointer-events: auto; }
+button[aria-pressed="true"] { color: #8fe3ff; background: #38bdf82b; }
+
+@media (max-width: 34rem) {
+  button { flex-direction: column; gap: 2px; height: auto; padding: 6px 9px; font-size: 0.72rem; }
+}

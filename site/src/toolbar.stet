@@ -1,0 +1,53 @@
+// The buttons along the bottom of the page, and their keys.
+import icons { Icon }
+import widgets/shortcuts
+import ./input
+import ./visitors/hand { Tool }
+
+table label(tool: Tool) -> Str {
+  :fingers => "Hand"
+  :oar     => "Oar"
+}
+
+table hint(tool: Tool) -> Str {
+  :fingers => "Drag to trail your fingers through the water."
+  :oar     => "Pull a short stroke, and watch its eddies wander."
+}
+
+fn key_of(tool: Tool) -> Text { "{Int(tool) + 1}" }
+
+const commands: List<shortcuts.Command<Tool>> =
+  Tool.all.map(tool => shortcuts.Command { id: tool, label: label(tool), keys: key_of(tool) })
+
+var listener = shortcuts.Listener()
+
+pub fn press_key(event: KeyEvent) {
+  if @listener.press(event, commands) is some(tool) { input.choose(tool) }
+}
+
+pub view Toolbar() {
+  <footer>
+    <p role="status">{hint(input.tool)}</p>
+    <div class="tray glass" role="group" aria-label="Tools">
+      for tool in Tool.all {
+        <button
+          class="ghost"
+          aria-pressed={input.tool == tool}
+          data-tip={label(tool)}
+          data-tip-keys={key_of(tool)}
+          on.click={input.choose(tool)}
+        >
+          <ToolIcon tool={tool}/>
+          {label(tool)}
+        </button>
+      }
+    </div>
+  </footer>
+}
+
+view ToolIcon(tool: Tool) {
+  match tool {
+    :fingers => <Icon name={icons.hand}/>
+    :oar => <Icon name={icons.kayak}/>
+  }
+}

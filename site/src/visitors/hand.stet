@@ -1,0 +1,57 @@
+// The viewer's hand, and whatever is in it. It follows the pointer smoothly.
+import shading { Vec2, saturate, vec2 }
+import ../bay/water { Stirrer }
+
+pub type Tool = fingers | oar
+
+// The hand can't push the water faster than this, in cells a second, though it can move faster.
+const hardest_push: F32 = 75
+
+// Where each fingertip is, ahead of the pointer and to its right.
+pub const fingertips: [Vec2; _] = [vec2(1.5, -6.3), vec2(-0.7, -2.2), vec2(-1, 2), vec2(0.3, 6.2)]
+pub const blade_half_length: F32 = 6
+
+// `heading` is the way that it has been moving. `dip` runs from 0 in the air to 1 in the water.
+pub type Hand {
+  pub tool: Tool = :fingers,
+  pub readonly at: Vec2 = Vec2.zero(),
+  pub readonly heading: Vec2 = vec2(0.6, 0.8),
+  pub readonly dip: F32 = 0,
+  pub readonly pointer: Vec2? = none,
+  pub readonly is_pressed: Bool = false,
+  velocity: Vec2 = Vec2.zero(),
+}
+
+pub fn Hand.new() -> Hand { Hand {} }
+
+pub fn Hand.point(edit self, at: Vec2, is_pressed: Bool) {
+  // A finger that lands somewhere new hasn't swept through the water on its way there.
+  if @pointer is none or (is_pressed and not @is_pressed) { @at = at }
+  (@pointer, @is_pressed) = (at, is_pressed)
+}
+
+pub fn Hand.withdraw(edit self) { (@pointer, @is_pressed) = (none, false) }
+
+pub fn Hand.step(edit self, seconds: F32, edit stirrers: List<Stirrer>) {
+  @velocity = ((@pointer else @at) - @at) * 16
+  @at += @velocity * seconds
+  @heading = (@heading + @velocity * seconds * 0.1).normalize() else @heading
+  @dip = saturate(@dip + (if @is_pressed { 8 } else { -8 }) * seconds)
+  if @is_pressed { @stir(seconds, edit stirrers) }
+}
+
+fn Hand.stir(self, seconds: F32, edit stirrers: List<Stirrer>) {
+  velocity = @velocity * (hardest_push / max(@velocity.length(), hardest_push))
+  swept = @velocity * seconds
+  match @tool {
+    :fingers => for fingertip in fingertips {
+      to = @at + fingertip.rotate(@heading)
+      stirrers.push(Stirrer { from: to - swept, to, radius: 0.9, velocity })
+    }
+    :oar => {
+      across = @heading.perpendicular() * blade_half_length
+      radius = (swept.length() / 2).clamp(2, 5)
+      stirrers.push(Stirrer { from: @at - across, to: @at + across, radius, velocity })
+    }
+  }
+}

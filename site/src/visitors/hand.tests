@@ -1,0 +1,22 @@
+fn stirrers_of(edit hand: Hand) -> List<Stirrer> {
+  var stirrers = List<Stirrer>()
+  hand.step(1.0 / 60.0, edit stirrers)
+  stirrers
+}
+
+test "a hand stirs only while it's pressed, and not on its way to where it lands" {
+  var hand = Hand()
+  hand.point(vec2(10, 10), false)
+  hand.point(vec2(50, 10), false)
+  expect stirrers_of(edit hand).is_empty()
+
+  hand.point(vec2(200, 100), true)
+  expect stirrers_of(edit hand).map(finger => finger.velocity) == List.filled(4, Vec2.zero())
+}
+
+test "an oar pushes the way that it's pulled, and no jerk is too hard for the water" {
+  var hand = Hand { tool: :oar }
+  hand.point(vec2(100, 100), true)
+  hand.point(vec2(100, 9000), true)
+  expect (stirrers_of(edit hand)[0].velocity - vec2(0, 75)).length() < 0.01
+}
