@@ -49,3 +49,20 @@ test "the hand, and then the oar, is drawn at the pointer" {
   wait(50ms)
   expect color_at(tab, 207, 80).red < 20 and color_at(tab, 188, 79).red > 35
 }
+
+test "a sandbar appears where it's drawn, takes the red beacon with it, and can be dug away" {
+  set_time_limit(3m)
+  tab = open_bay()
+  tab.click("Sand")
+  drag_along(tab, [(284.0, 55.0), (284.0, 120.0)])
+  point_at(tab, 200, 20)
+  look(tab)
+  expect color_at(tab, 284, 90).red > 40 and color_at(tab, 284, 140).red < 40
+  (north_light, south_light) = (color_at(tab, 284, 126), color_at(tab, 284, 152))
+  expect north_light.red > north_light.green + 20 and south_light.green > south_light.red + 20
+
+  tab.click("Spade")
+  drag_along(tab, [(265.0, 90.0), (305.0, 90.0)])
+  look(tab)
+  expect color_at(tab, 284, 90).red < 30
+}

@@ -7,11 +7,15 @@ import ./visitors/hand { Tool }
 table label(tool: Tool) -> Str {
   :fingers => "Hand"
   :oar     => "Oar"
+  :sand    => "Sand"
+  :spade   => "Spade"
 }
 
 table hint(tool: Tool) -> Str {
   :fingers => "Drag to trail your fingers through the water."
   :oar     => "Pull a short stroke, and watch its eddies wander."
+  :sand    => "Draw a sandbar out from the red or green light, to narrow the inlet."
+  :spade   => "Drag to dig a channel, and let the tide in."
 }
 
 fn key_of(tool: Tool) -> Text { "{Int(tool) + 1}" }
@@ -49,5 +53,7 @@ view ToolIcon(tool: Tool) {
   match tool {
     :fingers => <Icon name={icons.hand}/>
     :oar => <Icon name={icons.kayak}/>
+    :sand => <Icon name={icons.mountain}/>
+    :spade => <Icon name={icons.shovel}/>
   }
 }

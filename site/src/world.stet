@@ -12,7 +12,13 @@ pub fn World.new(population: Population) -> World { World { bay: Bay(Shore(), po
 
 pub fn World.hold(edit self, tool: Tool) { @hand.tool = tool }
 
-pub fn World.point(edit self, at: Vec2, is_pressed: Bool) { @hand.point(at, is_pressed) }
+pub fn World.point(edit self, at: Vec2, is_pressed: Bool) {
+  // A stroke goes on from where the pointer last was, however far it has jumped.
+  from = if @hand.is_pressed { @hand.pointer else at } else { at }
+  if is_pressed and @hand.tool == :sand { @bay.reshape(:heap, from, at) }
+  if is_pressed and @hand.tool == :spade { @bay.reshape(:dig, from, at) }
+  @hand.point(at, is_pressed)
+}
 
 pub fn World.stop_pointing(edit self) { @hand.withdraw() }
 

@@ -1,6 +1,7 @@
 // The whole simulation: the shore, the tide, the water and the plankton in it.
 import gpu
 import shading { Vec2 }
+import ./inlet { Inlet }
 import ./shore { Earthwork, Shore }
 import ./swarm { Population, Swarm }
 import ./tide { Tide }
@@ -11,6 +12,7 @@ pub const tick_seconds: F32 = 1 / F32(ticks_per_second)
 
 pub type Bay {
   pub readonly shore: Shore,
+  pub readonly inlet: Inlet,
   pub readonly tide: Tide,
   pub readonly water: Water,
   pub readonly swarm: Swarm,
@@ -18,15 +20,16 @@ pub type Bay {
 }
 
 pub fn Bay.new(take shore: Shore, population: Population) -> Bay {
-  (tide, water) = (Tide(shore), Water(shore))
+  (inlet, tide, water) = (Inlet.of(shore), Tide(shore), Water(shore))
   swarm = Swarm(population, water.ground)
-  Bay { shore, tide, water, swarm }
+  Bay { shore, inlet, tide, water, swarm }
 }
 
 pub fn Bay.time(self) -> F32 { F32(@ticks) * tick_seconds }
 
 pub fn Bay.reshape(edit self, work: Earthwork, from: Vec2, to: Vec2) {
   @shore.reshape(work, from, to)
+  @inlet = Inlet.of(@shore)
   @tide.survey(@shore)
   @water.survey(@shore)
 }

@@ -19,5 +19,5 @@ pub fn paint(edit canvas: Rgba, color: Rgb, cover: F32) {
 
 // How paint looks under the moon, with the plankton's glow on it.
 pub fn lit(painted: Rgba, glow: Rgb) -> Rgba {
-  as_seen(painted.rgb() * (moonlight * 0.14 + glow * 0.5)).with_alpha(painted.a)
+  as_seen(painted.rgb() * (moonlight * 0.14 + glow * 0.25)).with_alpha(painted.a)
 }

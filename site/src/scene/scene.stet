@@ -8,6 +8,7 @@ import ../world { World }
 import ./beach
 import ./framing { Framing }
 import ./glow { Glow }
+import ./lamps
 import ./night { Night, as_seen, ground_at, moonlight, toward_moon }
 import ./sea
 import ./tools
@@ -27,6 +28,7 @@ pub fn draw(world: World, canvas: HTMLCanvasElement, ticks: Int) {
   frame.render_to_screen(black, (edit pass) => {
     pass.camera = night.framing.camera
     pass.fill(pixel => land_and_water(night.framing.place_of(pixel), night, glow, bay.water.ground))
+    lamps.draw(edit pass, lamps.beacons(bay.inlet, night.time), night.framing)
     tools.draw(edit pass, world.hand, night.framing, glow)
   })
 }

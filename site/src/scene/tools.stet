@@ -3,6 +3,7 @@ import gpu
 import graphics { RenderPass }
 import shading { Rgb, Rgba, Vec2, noise, rgb, smoothstep, transparent, vec2 }
 import ../bay/shapes { distance_to_stroke, smooth_min }
+import ../bay/shore { brush_radius, within_reach }
 import ../visitors/hand { Hand, Tool, blade_half_length, fingertips }
 import ./figures { lit, outside_ellipse, paint, relative }
 import ./framing { Framing }
@@ -32,11 +33,17 @@ pub fn draw(edit pass: RenderPass, hand: Hand, framing: Framing, glow: Glow) {
 fn color(pose: Pose, at: Vec2, framing: Framing, glow: Rgb) -> Rgba {
   // A tool that's lifted is nearer to the eye, so it looks larger.
   point = relative(at, pose.at, pose.heading) / (1.12 - pose.dip * 0.12)
-  presence = 0.55 + pose.dip * 0.4
+  presence = 0.8 + pose.dip * 0.2
   match pose.tool {
     :fingers => lit(trailing_hand(point, framing), glow) * presence
     :oar => lit(oar(point, framing), glow) * presence
+    :sand => rgb(0.5, 0.42, 0.26).opaque() * brush_ring(pose, at, framing)
+    :spade => rgb(0.14, 0.4, 0.5).opaque() * brush_ring(pose, at, framing)
   }
+}
+
+fn brush_ring(pose: Pose, at: Vec2, framing: Framing) -> F32 {
+  framing.cover(((at - within_reach(pose.at)).length() - brush_radius).abs() - 0.1)
 }
 
 // The wrist leads and fades into the dark, and the fingers trail behind it.

@@ -2,7 +2,7 @@
 import shading { Vec2, saturate, vec2 }
 import ../bay/water { Stirrer }
 
-pub type Tool = fingers | oar
+pub type Tool = fingers | oar | sand | spade
 
 // The hand can't push the water faster than this, in cells a second, though it can move faster.
 const hardest_push: F32 = 75
@@ -53,5 +53,6 @@ fn Hand.stir(self, seconds: F32, edit stirrers: List<Stirrer>) {
       radius = (swept.length() / 2).clamp(2, 5)
       stirrers.push(Stirrer { from: @at - across, to: @at + across, radius, velocity })
     }
+    :sand | :spade => {}
   }
 }

@@ -1,0 +1,57 @@
+// Measures the inlet, for the viewer to see. Its width is the least water that someone would have
+// to wade through to walk down the coast from north to south, so sandbars can be at any angle.
+import shading { Vec2 }
+import ../rules/chart
+import ./shapes { center_of }
+import ./shore { Shore }
+
+// The walker goes this many cells at a time, and keeps between these columns.
+const stride = 2
+const first_column = chart.inlet_column - 64
+const last_column = chart.inlet_column + 36
+
+pub data Gap { from: Vec2, to: Vec2 }
+
+fn Gap.width(self) -> F32 { (@to - @from).length() }
+
+// `width` is in cells, and adds up all of the gaps. A closed inlet has none.
+pub data Inlet { width: F32 = 0, widest_gap: Gap? = none }
+
+// `bank` is where the walker last stood on land.
+data Walk { column: Int, row: Int, bank: Vec2, waded: Inlet = Inlet {} }
+
+fn is_drier(a: Walk, b: Walk) -> Bool { a.waded.width < b.waded.width }
+
+// This is Dijkstra's search.
+pub fn Inlet.of(shore: Shore) -> Inlet {
+  var walks = Heap<Walk>(), is_reached = List.filled(chart.cell_count, false)
+  walks.push(Walk { column: first_column, row: 0, bank: center_of(first_column, 0) }, is_drier)
+  loop {
+    walk = walks.pop(is_drier) else panic("a walker who can wade always gets there")
+    if walk.row + stride >= chart.rows { return walk.waded }
+    if replace(edit is_reached[chart.index_of(walk.column, walk.row)], true) { continue }
+
+    (west, east) = (max(walk.column - stride, first_column), min(walk.column + stride, last_column))
+    for row in max(walk.row - stride, 0)..=walk.row + stride by stride {
+      for column in west..=east by stride {
+        if is_reached[chart.index_of(column, row)] { continue }
+        walks.push(walk.on_to(column, row, shore), is_drier)
+      }
+    }
+  }
+}
+
+fn Walk.on_to(self, column: Int, row: Int, shore: Shore) -> Walk {
+  (from, to) = (center_of(@column, @row), center_of(column, row))
+  var next = Walk { ..self, column, row }
+  if shore.height_at(to) < 0 {
+    next.waded.width += (to - from).length()
+    return next
+  }
+
+  gap = Gap { from: @bank, to }
+  widest = @waded.widest_gap?.width() else 0
+  if shore.height_at(from) < 0 and gap.width() > widest { next.waded.widest_gap = gap }
+  next.bank = to
+  next
+}
