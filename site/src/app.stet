@@ -1,6 +1,7 @@
 // The page: a canvas that fills the window, with the controls over it.
 import browser
 import widgets/tooltips
+import ./gauges { Gauges }
 import ./input
 import ./play
 import ./toolbar { Toolbar }
@@ -20,6 +21,7 @@ view Page() {
     if play.has_gpu == false {
       <p class="alert">"This page needs a browser that has WebGPU."</p>
     }
+    <Gauges/>
     <Toolbar/>
     <tooltips.Tooltips/>
   </main>

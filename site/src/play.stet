@@ -3,11 +3,13 @@ import browser
 import gpu
 import graphics
 import ./bay/bay { ticks_per_second }
+import ./gauges
 import ./input
 import ./scene/scene
 import ./world { World }
 
 const population = 400_000
+const ticks_per_reading = 15
 const tick_ms = 1000.0 / F64(ticks_per_second)
 
 // A slow machine runs the world slowly, and doesn't fall ever further behind.
@@ -46,7 +48,11 @@ task run_world {
     if ticks == 0 { continue }
 
     input.pass_to(edit world)
-    for _ in 0..ticks { world.tick() }
+    for _ in 0..ticks {
+      if world.bay.ticks % ticks_per_reading == 0 { gauges.read(world.bay) }
+      world.tick()
+    }
+
     ticks_due -= F64(ticks)
 
     graphics.resize_to_display(canvas, most_pixels: 2_500_000)

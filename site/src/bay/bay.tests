@@ -1,4 +1,5 @@
 import shading { vec2 }
+import ../rules/census { Census }
 import ../rules/light { Phase }
 import ./helpers { shore_with_gap }
 import ./swarm { place_of }
@@ -14,6 +15,8 @@ fn sweep(edit bay: Bay) {
     bay.tick([Stirrer { from: at, to: at, radius: 4, velocity: vec2(60, 0) }])
   }
 }
+
+fn census_of(bay: Bay) -> Census { Census.total(bay.swarm.count_batches().items()) }
 
 fn places_of(bay: Bay, phase: Phase) -> List<Vec2> {
   var places = List<Vec2>()
@@ -34,8 +37,8 @@ test "a paddle lights the plankton along its path, and leaves the open water bey
 
   // Water also shears where it slides along a bank.
   expect flashes.all(at => (95 < at.x < 205 and 75 < at.y < 125) or bay.shore.height_at(at) > -4)
-  expect bay.swarm.census().flashing == flashes.size
-  expect bay.swarm.census().ready == places_of(bay, :ready).size
+  expect census_of(bay).flashing == flashes.size
+  expect census_of(bay).ready == places_of(bay, :ready).size
 }
 
 test "plankton slide off a new sandbar" {
@@ -51,7 +54,7 @@ fn percent_lost_on_the_ebb(shore: Shore) -> F64 {
   var bay = Bay(shore, 4000)
   for _ in 0..29 * ticks_per_second { bay.tide.step(tick_seconds) }
   drift(edit bay, 8)
-  census = bay.swarm.census()
+  census = census_of(bay)
   100.0 - 100.0 * F64(census.population()) / F64(census.founders)
 }
 

@@ -112,13 +112,11 @@ inline fn slide_off_beach(at: Vec2, ground: Grid<Ground>) -> Vec2 {
   downhill * min(beached, 4) * 3
 }
 
-// Waits for the GPU to count the plankton.
-pub fn Swarm.census(self) -> Census {
+// Has the GPU count the plankton. `Census.total` adds up what it finds.
+pub fn Swarm.count_batches(self) -> gpu.Buffer<Census> {
   population = @plankton.size
-  batches = gpu.Buffer.filled_by(population.ceil_div(batch_size), batch => {
+  gpu.Buffer.filled_by(population.ceil_div(batch_size), batch => {
     first = batch * batch_size
     Census.of(@plankton.items()[first..min(first + batch_size, population)])
   })
-
-  Census.total(await batches.read())
 }

@@ -1,0 +1,79 @@
+// The strip along the top of the page, which shows the census and the tide.
+import gpu
+import ./bay/bay { Bay }
+import ./bay/tide { Stage, high_water }
+import ./rules/census { Census }
+import ./rules/chart
+
+// `sea_level` and `bay_level` are percentages of the way from low water to high.
+data Reading { stage: Stage, sea_level: F64, bay_level: F64, inlet_meters: F64 }
+
+var census: Census? = none
+var reading: Reading? = none
+
+pub fn read(bay: Bay) {
+  @reading = Reading {
+    stage: bay.tide.stage(),
+    sea_level: 50.0 + 50.0 * F64(bay.tide.sea_level() / high_water),
+    bay_level: 50.0 + 50.0 * F64(bay.tide.bay_level() / high_water),
+    inlet_meters: F64(bay.inlet.width) / F64(chart.cells_per_meter),
+  }
+
+  fetch_census(bay.swarm.count_batches())
+}
+
+// The world goes on while this waits for the GPU.
+action fetch_census(take batches: gpu.Buffer<Census>) {
+  skip if running
+
+  @census = Census.total(await batches.read())
+}
+
+fn percent(part: Int, whole: Int) -> F64 { 100.0 * F64(part) / F64(max(whole, 1)) }
+
+pub view Gauges() {
+  <header>
+    <h1>"A Bay That Glows"</h1>
+    if @census is some(census) and @reading is some(reading) {
+      <div class="gauges glass">
+        <Population census={census}/>
+        <Tides reading={reading}/>
+      </div>
+    }
+  </header>
+}
+
+// The bar is full at dusk, so its empty end shows what the tide has taken.
+view Population(census: Census) {
+  full = max(census.founders, census.population())
+
+  <section class="population" aria-label="Plankton">
+    <ul>
+      <li class="ready">"{census.ready.with_commas()} ready"</li>
+      <li class="flashing">"{census.flashing.with_commas()} flashing"</li>
+      <li class="resting">"{census.resting.with_commas()} resting"</li>
+    </ul>
+    <div class="bar">
+      <div class="ready" style.width="{percent(census.ready, full)}%"></div>
+      <div class="flashing" style.width="{percent(census.flashing, full)}%"></div>
+      <div class="resting" style.width="{percent(census.resting, full)}%"></div>
+    </div>
+    <p>
+      <strong>"{census.population().with_commas()} in the bay"</strong>
+      " = {census.founders.with_commas()} at dusk"
+      " + {census.arrivals.with_commas()} in − {census.departures.with_commas()} out"
+    </p>
+  </section>
+}
+
+view Tides(reading: Reading) {
+  inlet = if reading.inlet_meters > 0.0 { "{reading.inlet_meters.to_fixed(1)} m" } else { "closed" }
+
+  <section class="tides" aria-label="Tide">
+    <p>"{reading.stage.label} · Inlet {inlet}"</p>
+    <span>"Sea"</span>
+    <div class="bar"><div class="sea" style.width="{reading.sea_level}%"></div></div>
+    <span>"Bay"</span>
+    <div class="bar"><div class="bay" style.width="{reading.bay_level}%"></div></div>
+  </section>
+}

@@ -1,0 +1,54 @@
+import test_tabs { BrowserTab, css }
+import ./tabs { drag_along, open_bay, pass_time }
+
+with test_tabs
+
+fn numbers_in(tab: BrowserTab, selector: Str) -> List<Int> {
+  text = tab.texts(css(selector)).join(" ").replace(",", "")
+  text.split(' ').list().filter_map(word => word.to_int())
+}
+
+test "the figures on the page add up while plankton flash, rest and cross the inlet" {
+  set_time_limit(5m)
+  tab = open_bay()
+  drag_along(tab, [(130.0, 100.0), (170.0, 100.0), (210.0, 100.0)])
+  pass_time(tab, 500ms)
+  [unstirred, lit, 0] = numbers_in(tab, ".population li") else panic("nobody rests so soon")
+  expect 5000 < lit < unstirred
+
+  pass_time(tab, 3500ms)
+  [ready, flashing, resting] = numbers_in(tab, ".population li") else panic("three phases")
+  [population, founders, arrivals, departures] =
+    numbers_in(tab, ".population p") else panic("a sum of three terms")
+  expect resting >= lit and arrivals > 0 and departures > 0 and arrivals != departures
+  expect 350_000 < founders < 400_000
+  expect ready + flashing + resting == population
+  expect population == founders + arrivals - departures
+
+  // The tide is coming in, so the bay is behind the sea.
+  expect tab.bounding_box(css(".bay")).width < tab.bounding_box(css(".sea")).width
+}
+
+test "the page says how wide the inlet is, or that it's closed" {
+  set_time_limit(3m)
+  tab = open_bay()
+  tab.click("Sand")
+  drag_along(tab, [(288.0, 40.0), (288.0, 180.0)])
+  pass_time(tab, 300ms)
+  expect tab.is_visible("Tide rising · Inlet closed")
+
+  tab.click("Spade")
+  drag_along(tab, [(260.0, 109.0), (310.0, 109.0)])
+  pass_time(tab, 300ms)
+  expect tab.is_visible("Tide rising · Inlet 3.5 m")
+}
+
+test "the counting goes on after the browser takes the GPU away" {
+  set_time_limit(3m)
+  tab = open_bay()
+  tab.lose_gpu(missing_for: 1s)
+  pass_time(tab, 2200ms)
+  drag_along(tab, [(130.0, 100.0), (170.0, 100.0), (210.0, 100.0)])
+  pass_time(tab, 300ms)
+  expect numbers_in(tab, "li.flashing")[0] > 5000
+}
