@@ -66,3 +66,10 @@ test "a sandbar appears where it's drawn, takes the red beacon with it, and can 
   look(tab)
   expect color_at(tab, 284, 90).red < 30
 }
+
+test "the headland is covered with green trees" {
+  set_time_limit(3m)
+  tab = open_bay()
+  colors = List.filled_by(12, k => color_at(tab, 255.0 + F64(k) * 3.0, 195))
+  expect colors.count(color => color.green > 25 and color.green > color.red + 10) >= 2
+}

@@ -1,21 +1,41 @@
 // Small lights that aren't plankton.
 import gpu
 import graphics { RenderPass }
-import shading { Rgb, Vec2, rgb, sin, smoothstep }
+import shading { Rgb, Vec2, random, rgb, sin, smoothstep, vec2 }
 import ../bay/inlet { Inlet }
+import ../bay/shapes { world_size }
+import ../bay/shore { Shore }
+import ../world { World }
 import ./framing { Framing }
 
 // Its light reaches as far as `radius`.
 pub data Lamp { at: Vec2, color: Rgb, radius: F32 }
 
+pub fn all_in(world: World) -> List<Lamp> {
+  time = world.bay.time()
+  beacons(world.bay.inlet, time) + fireflies(world.bay.shore, time)
+}
+
 // A red light and a green one mark the inlet, with the red on the right of a boat that's coming in.
-pub fn beacons(inlet: Inlet, time: F32) -> List<Lamp> {
+fn beacons(inlet: Inlet, time: F32) -> List<Lamp> {
   gap = inlet.widest_gap else return []
   pulse = sin(time * 1.6) * 0.3
   [
     Lamp { at: gap.from, color: rgb(1, 0.09, 0.05) * (0.8 + pulse), radius: 11 },
     Lamp { at: gap.to, color: rgb(0.06, 0.8, 0.2) * (0.8 - pulse), radius: 11 },
   ]
+}
+
+// Fireflies wander all over the chart, and only blink where they're over land.
+fn fireflies(shore: Shore, time: F32) -> List<Lamp> {
+  everywhere = List.filled_by(260, k => {
+    phase = time * (0.6 + random(k) * 0.5) + F32(k)
+    home = vec2(random(k + 1000), random(k + 2000)) * world_size
+    at = home + vec2(sin(phase * 0.37), sin(phase * 0.53)) * 5
+    Lamp { at, color: rgb(0.5, 0.5, 0.05) * smoothstep(0.5, 1, sin(phase)), radius: 3.5 }
+  })
+
+  everywhere.filter(firefly => shore.height_at(firefly.at) > 6)
 }
 
 pub fn draw(edit pass: RenderPass, lamps: [Lamp], framing: Framing) {

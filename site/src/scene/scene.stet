@@ -6,6 +6,7 @@ import ../bay/shore { Ground }
 import ../bay/tide { high_water }
 import ../world { World }
 import ./beach
+import ./forest
 import ./framing { Framing }
 import ./glow { Glow }
 import ./lamps
@@ -28,7 +29,8 @@ pub fn draw(world: World, canvas: HTMLCanvasElement, ticks: Int) {
   frame.render_to_screen(black, (edit pass) => {
     pass.camera = night.framing.camera
     pass.fill(pixel => land_and_water(night.framing.place_of(pixel), night, glow, bay.water.ground))
-    lamps.draw(edit pass, lamps.beacons(bay.inlet, night.time), night.framing)
+    forest.draw(edit pass, bay.water.ground, night, glow)
+    lamps.draw(edit pass, lamps.all_in(world), night.framing)
     tools.draw(edit pass, world.hand, night.framing, glow)
   })
 }
@@ -40,7 +42,7 @@ fn land_and_water(at: Vec2, night: Night, glow: Glow, grounds: Grid<Ground>) -> 
   var color = black
   if land_share > 0 {
     tilt = (ground.height - ground_at(grounds, at + toward_moon * 3).height) / 3
-    color += beach.color(at, ground, dryness, tilt) * (moonlight * 0.1 + glow.nearby(at))
+    color += beach.color(at, ground, dryness, tilt) * (moonlight * 0.135 + glow.nearby(at))
       * land_share
   }
 
