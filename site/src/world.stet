@@ -4,9 +4,14 @@ import ./bay/bay { Bay, tick_seconds }
 import ./bay/shore { Shore }
 import ./bay/swarm { Population }
 import ./bay/water { Stirrer }
+import ./visitors/boat { Boat }
 import ./visitors/hand { Hand, Tool }
 
-pub type World { pub readonly bay: Bay, pub readonly hand: Hand = Hand() }
+pub type World {
+  pub readonly bay: Bay,
+  pub readonly hand: Hand = Hand(),
+  pub readonly boat: Boat = Boat(),
+}
 
 pub fn World.new(population: Population) -> World { World { bay: Bay(Shore(), population) } }
 
@@ -25,5 +30,6 @@ pub fn World.stop_pointing(edit self) { @hand.withdraw() }
 pub fn World.tick(edit self) {
   var stirrers = List<Stirrer>()
   @hand.step(tick_seconds, edit stirrers)
+  @boat.step(@bay.shore, @bay.time(), tick_seconds, edit stirrers)
   @bay.tick(stirrers)
 }

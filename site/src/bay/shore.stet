@@ -54,6 +54,16 @@ pub fn Shore.height_at(self, at: Vec2) -> F32 {
   @cells[chart.index_of(column, row)].height
 }
 
+// The way to deeper water. Its length is 1, or 0 where the ground is flat.
+pub fn Shore.downhill_at(self, at: Vec2) -> Vec2 {
+  (east, south) = (vec2(2, 0), vec2(0, 2))
+  fall = vec2(
+    @height_at(at - east) - @height_at(at + east),
+    @height_at(at - south) - @height_at(at + south),
+  )
+  fall.normalize_or_zero()
+}
+
 pub type Earthwork = heap | dig
 
 // Heaps up a sandbar along a stroke, or digs a channel there.

@@ -7,13 +7,15 @@ import ../bay/shapes { world_size }
 import ../bay/shore { Shore }
 import ../world { World }
 import ./framing { Framing }
+import ./rowboat { lantern_light }
 
 // Its light reaches as far as `radius`.
 pub data Lamp { at: Vec2, color: Rgb, radius: F32 }
 
 pub fn all_in(world: World) -> List<Lamp> {
   time = world.bay.time()
-  beacons(world.bay.inlet, time) + fireflies(world.bay.shore, time)
+  lantern = Lamp { at: world.boat.lantern(), color: lantern_light * 0.7, radius: 10 }
+  beacons(world.bay.inlet, time) + fireflies(world.bay.shore, time) + [lantern]
 }
 
 // A red light and a green one mark the inlet, with the red on the right of a boat that's coming in.

@@ -11,6 +11,7 @@ import ./framing { Framing }
 import ./glow { Glow }
 import ./lamps
 import ./night { Night, as_seen, ground_at, moonlight, toward_moon }
+import ./rowboat
 import ./sea
 import ./tools
 
@@ -29,6 +30,7 @@ pub fn draw(world: World, canvas: HTMLCanvasElement, ticks: Int) {
   frame.render_to_screen(black, (edit pass) => {
     pass.camera = night.framing.camera
     pass.fill(pixel => land_and_water(night.framing.place_of(pixel), night, glow, bay.water.ground))
+    rowboat.draw(edit pass, world.boat, night.framing, glow)
     forest.draw(edit pass, bay.water.ground, night, glow)
     lamps.draw(edit pass, lamps.all_in(world), night.framing)
     tools.draw(edit pass, world.hand, night.framing, glow)

@@ -1,0 +1,17 @@
+// These look in the picture for each of the bay's visitors, where it is at dusk.
+import test_tabs
+import ./tabs { color_at, look, open_bay, pass_time }
+
+with test_tabs
+
+test "the boat has a brown hull and a bright lantern, and its oars light the water" {
+  set_time_limit(3m)
+  tab = open_bay()
+  (seat, lantern) = (color_at(tab, 63.5, 128), color_at(tab, 77, 128))
+  expect seat.red > 50 and seat.red > seat.blue
+  expect lantern.red > 240
+
+  pass_time(tab, 400ms)
+  look(tab)
+  expect color_at(tab, 68, 114).blue > 130 and color_at(tab, 68, 141).blue > 130
+}
