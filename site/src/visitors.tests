@@ -15,3 +15,10 @@ test "the boat has a brown hull and a bright lantern, and its oars light the wat
   look(tab)
   expect color_at(tab, 68, 114).blue > 130 and color_at(tab, 68, 141).blue > 130
 }
+
+test "a fish and the ray show paler than the water beside them" {
+  set_time_limit(3m)
+  tab = open_bay()
+  expect color_at(tab, 149, 58).red > color_at(tab, 150, 110).red + 12
+  expect color_at(tab, 130, 150).red > color_at(tab, 130, 130).red + 12
+}

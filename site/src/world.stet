@@ -5,12 +5,16 @@ import ./bay/shore { Shore }
 import ./bay/swarm { Population }
 import ./bay/water { Stirrer }
 import ./visitors/boat { Boat }
+import ./visitors/fish { Fish }
 import ./visitors/hand { Hand, Tool }
+import ./visitors/ray { Ray }
 
 pub type World {
   pub readonly bay: Bay,
   pub readonly hand: Hand = Hand(),
   pub readonly boat: Boat = Boat(),
+  pub readonly ray: Ray = Ray(),
+  pub readonly school: List<Fish> = fish.school(),
 }
 
 pub fn World.new(population: Population) -> World { World { bay: Bay(Shore(), population) } }
@@ -28,8 +32,25 @@ pub fn World.point(edit self, at: Vec2, is_pressed: Bool) {
 pub fn World.stop_pointing(edit self) { @hand.withdraw() }
 
 pub fn World.tick(edit self) {
-  var stirrers = List<Stirrer>()
-  @hand.step(tick_seconds, edit stirrers)
-  @boat.step(@bay.shore, @bay.time(), tick_seconds, edit stirrers)
-  @bay.tick(stirrers)
+  @move_visitors()
+  @bay.tick(@stirrers())
+}
+
+fn World.move_visitors(edit self) {
+  time = @bay.time()
+  @hand.step(tick_seconds)
+  @boat.step(@bay.shore, time, tick_seconds)
+  @ray.step(@bay.shore, if @hand.is_in_water() { @hand.at } else { none }, time, tick_seconds)
+
+  var threats: List<Vec2> = [@boat.hull.at]
+  if @hand.is_in_water() { threats.push(@hand.at) }
+  for edit mullet in @school { mullet.step(@bay.shore, threats, time, tick_seconds) }
+}
+
+fn World.stirrers(self) -> List<Stirrer> {
+  var stirrers = @school.map(mullet => mullet.stirrer())
+  @ray.stir(edit stirrers)
+  @boat.stir(edit stirrers)
+  @hand.stir(tick_seconds, edit stirrers)
+  stirrers
 }

@@ -3,7 +3,8 @@ import gpu
 import graphics { RenderPass }
 import shading { Rgba, Vec2, cos, rgb, saturate, smoothstep, sqrt, transparent, vec2 }
 import ../bay/shapes { distance_to_stroke }
-import ../visitors/boat { Boat, sides }
+import ../visitors/boat { Boat }
+import ../visitors/swimmer { sides }
 import ./figures { lit, outside_ellipse, paint, relative }
 import ./framing { Framing }
 import ./glow { Glow }

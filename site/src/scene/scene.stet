@@ -5,6 +5,7 @@ import shading { Rgb, Vec2, black, noise }
 import ../bay/shore { Ground }
 import ../bay/tide { high_water }
 import ../world { World }
+import ./animals
 import ./beach
 import ./forest
 import ./framing { Framing }
@@ -30,6 +31,7 @@ pub fn draw(world: World, canvas: HTMLCanvasElement, ticks: Int) {
   frame.render_to_screen(black, (edit pass) => {
     pass.camera = night.framing.camera
     pass.fill(pixel => land_and_water(night.framing.place_of(pixel), night, glow, bay.water.ground))
+    animals.draw(edit pass, world, night.framing, glow)
     rowboat.draw(edit pass, world.boat, night.framing, glow)
     forest.draw(edit pass, bay.water.ground, night, glow)
     lamps.draw(edit pass, lamps.all_in(world), night.framing)

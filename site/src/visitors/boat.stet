@@ -3,13 +3,10 @@ import math { tau }
 import shading { Vec2, cos, direction, modulo, sin, smoothstep, vec2 }
 import ../bay/shore { Shore }
 import ../bay/water { Stirrer }
-import ./swimmer { Swimmer, roaming_point }
+import ./swimmer { Swimmer, roaming_point, sides }
 
 const stroke_seconds: F32 = 3
 const oar_length: F32 = 11
-
-// These are the left side and the right, as signs of a sideways offset.
-pub const sides: [F32; _] = [-1, 1]
 
 // `stroke` is the angle that the rower has reached in the cycle of pulling and leaning forward.
 pub data Boat { hull: Swimmer, stroke: F32 = 0.4 }
@@ -31,11 +28,13 @@ pub fn Boat.oar_point(self, side: F32, along: F32) -> Vec2 {
 
 pub fn Boat.lantern(self) -> Vec2 { @hull.place(vec2(6.3, 0)) }
 
-pub fn Boat.step(edit self, shore: Shore, time: F32, seconds: F32, edit stirrers: List<Stirrer>) {
+pub fn Boat.step(edit self, shore: Shore, time: F32, seconds: F32) {
   @stroke = modulo(@stroke + seconds / stroke_seconds * tau, tau)
   @hull.speed += (@pull() * 12 - @hull.speed * 0.42) * seconds
   @hull.swim(roaming_point(time * 0.07 + 0.1) - @hull.at, shore, seconds)
+}
 
+pub fn Boat.stir(self, edit stirrers: List<Stirrer>) {
   (bow, stern) = (@hull.place(vec2(8, 0)), @hull.place(vec2(-6, 0)))
   stirrers.push(Stirrer { from: bow, to: stern, radius: 2, velocity: @hull.velocity() * 0.6 })
   if @pull() == 0 { return }

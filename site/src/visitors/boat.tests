@@ -2,9 +2,9 @@ import ../bay/helpers { tick }
 
 // Where the boat is on each tick.
 fn row(edit boat: Boat, shore: Shore, seconds: Int) -> List<Vec2> {
-  var track = List<Vec2>(), stirrers = List<Stirrer>()
+  var track = List<Vec2>()
   for k in 0..seconds * 60 {
-    boat.step(shore, F32(k) * tick, tick, edit stirrers)
+    boat.step(shore, F32(k) * tick, tick)
     track.push(boat.hull.at)
   }
 

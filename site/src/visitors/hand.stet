@@ -32,15 +32,17 @@ pub fn Hand.point(edit self, at: Vec2, is_pressed: Bool) {
 
 pub fn Hand.withdraw(edit self) { (@pointer, @is_pressed) = (none, false) }
 
-pub fn Hand.step(edit self, seconds: F32, edit stirrers: List<Stirrer>) {
+pub fn Hand.step(edit self, seconds: F32) {
   @velocity = ((@pointer else @at) - @at) * 16
   @at += @velocity * seconds
   @heading = (@heading + @velocity * seconds * 0.1).normalize() else @heading
   @dip = saturate(@dip + (if @is_pressed { 8 } else { -8 }) * seconds)
-  if @is_pressed { @stir(seconds, edit stirrers) }
 }
 
-fn Hand.stir(self, seconds: F32, edit stirrers: List<Stirrer>) {
+pub fn Hand.is_in_water(self) -> Bool { @is_pressed and @tool is :fingers | :oar }
+
+pub fn Hand.stir(self, seconds: F32, edit stirrers: List<Stirrer>) {
+  if not @is_pressed { return }
   velocity = @velocity * (hardest_push / max(@velocity.length(), hardest_push))
   swept = @velocity * seconds
   match @tool {

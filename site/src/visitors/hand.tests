@@ -1,6 +1,9 @@
+import ../bay/helpers { tick }
+
 fn stirrers_of(edit hand: Hand) -> List<Stirrer> {
   var stirrers = List<Stirrer>()
-  hand.step(1.0 / 60.0, edit stirrers)
+  hand.step(tick)
+  hand.stir(tick, edit stirrers)
   stirrers
 }
 

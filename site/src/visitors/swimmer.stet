@@ -2,6 +2,9 @@
 import shading { Vec2, direction, sin, smoothstep, vec2 }
 import ../bay/shore { Shore }
 
+// These are the left side and the right, as signs of a sideways offset.
+pub const sides: [F32; _] = [-1, 1]
+
 // `clearance` is how far it likes to keep from the shore, and `agility` is how fast it can turn, in
 // radians a second.
 pub data Swimmer { at: Vec2, heading: Vec2, speed: F32, clearance: F32, agility: F32 }
