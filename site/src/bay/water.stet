@@ -2,7 +2,7 @@
 import gpu
 import graphics { Grid }
 import shading { Vec2, round, saturate, sin, smoothstep, vec2 }
-import ../rules/chart { columns, rows }
+import ../rules/chart { columns, inlet_column, rows }
 import ../rules/shear { Flow, Speed, speed_scale, top_speed }
 import ./currents { Currents, carried }
 import ./pressure { Pressure }
@@ -64,9 +64,8 @@ pub fn Water.step(edit self, tide: Tide, stirrers: gpu.Buffer<Stirrer>, time: F3
   @pushed.update((x, y, edit velocity) => {
     at = center_of(x, y)
     velocity = carried(@currents, x, y, seconds)
-    offshore = smoothstep(world_size.x - 64, world_size.x, at.x)
-    velocity += (breeze(at, time) - velocity * drag + (coast_current - velocity) * offshore)
-      * seconds
+    velocity += (breeze(at, time) - velocity * drag) * seconds
+    velocity = velocity.mix(coast_current, saturate(pull_of_the_sea(at, velocity) * seconds))
     for stirrer in stirrers.items() {
       velocity = velocity.mix(stirrer.velocity, stirrer.grip(at) * firmest_grip)
     }
@@ -82,6 +81,17 @@ pub fn Water.step(edit self, tide: Tide, stirrers: gpu.Buffer<Stirrer>, time: F3
 // How firmly it holds the water at a place, from 0 to 1.
 pub fn Stirrer.grip(self, at: Vec2) -> F32 {
   smoothstep(@radius + 1, @radius - 1, distance_to_stroke(at, @from, @to))
+}
+
+// How quickly water falls in with the coast current. Water that comes in over the chart's edge is
+// given the speed of the water there, so a stream would speed itself up without limit if the edge
+// didn't pull harder on a faster one.
+fn pull_of_the_sea(at: Vec2, velocity: Vec2) -> F32 {
+  if at.x < F32(inlet_column) { return 0 }
+
+  offshore = smoothstep(world_size.x - 64, world_size.x, at.x)
+  from_edge = min(world_size.x - at.x, min(at.y, world_size.y - at.y))
+  offshore + smoothstep(12, 0, from_edge) * (2 + (velocity - coast_current).length() / 3)
 }
 
 // Light airs that keep the bay slowly turning, too gently to make it glow.
