@@ -35,6 +35,8 @@ li::before { content: "● "; color: var(--tint); }
 .tides { display: grid; grid-template-columns: auto 1fr; align-items: center; gap: 0 0.5rem; min-width: 10.5rem; }
 .tides p { grid-column: span 2; }
 
+.news { width: 100%; padding: 0 0.5rem; text-align: end; color: #8eeaff; text-shadow: 0 0 4px black, 0 0 8px black; }
+
 .bar { display: flex; height: 5px; overflow: hidden; border-radius: 3px; background: #ffffff17; }
 .bar div { background: var(--tint); transition: width 0.25s linear; }
 .ready { --tint: #2b66c9; }

@@ -6,7 +6,7 @@ import ./rules/census { Census }
 import ./rules/chart
 
 // `sea_level` and `bay_level` are percentages of the way from low water to high.
-data Reading { stage: Stage, sea_level: F64, bay_level: F64, inlet_meters: F64 }
+data Reading { stage: Stage, sea_level: F64, bay_level: F64, inlet_meters: F64, has_bloom: Bool }
 
 var census: Census? = none
 var reading: Reading? = none
@@ -17,6 +17,7 @@ pub fn read(bay: Bay) {
     sea_level: 50.0 + 50.0 * F64(bay.tide.sea_level() / high_water),
     bay_level: 50.0 + 50.0 * F64(bay.tide.bay_level() / high_water),
     inlet_meters: F64(bay.inlet.width) / F64(chart.cells_per_meter),
+    has_bloom: bay.has_bloom(),
   }
 
   fetch_census(bay.swarm.count_batches())
@@ -40,6 +41,11 @@ pub view Gauges() {
         <Tides reading={reading}/>
       </div>
     }
+    <p class="news" role="status">
+      if @reading?.has_bloom == true {
+        "A bloom is drifting down the coast. A wide inlet will let the flood carry it in."
+      }
+    </p>
   </header>
 }
 

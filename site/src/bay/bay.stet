@@ -10,6 +10,10 @@ import ./water { Stirrer, Water }
 pub const ticks_per_second = 60
 pub const tick_seconds: F32 = 1 / F32(ticks_per_second)
 
+// These are the shares of the plankton that are far out at sea that drift back in a second.
+const usual_homecoming: F32 = 0.005
+const homecoming_in_a_bloom: F32 = 0.07
+
 pub type Bay {
   pub readonly shore: Shore,
   pub readonly inlet: Inlet,
@@ -27,6 +31,9 @@ pub fn Bay.new(take shore: Shore, population: Population) -> Bay {
 
 pub fn Bay.time(self) -> F32 { F32(@ticks) * tick_seconds }
 
+// On every other tide, the sea brings back most of what it has taken, in time for the flood.
+pub fn Bay.has_bloom(self) -> Bool { 94 <= @ticks / ticks_per_second % 120 < 118 }
+
 pub fn Bay.reshape(edit self, work: Earthwork, from: Vec2, to: Vec2) {
   @shore.reshape(work, from, to)
   @inlet = Inlet.of(@shore)
@@ -38,5 +45,6 @@ pub fn Bay.tick(edit self, stirrers: [Stirrer]) {
   @ticks += 1
   @tide.step(tick_seconds)
   @water.step(@tide, gpu.Buffer.of(stirrers), @time(), tick_seconds)
-  @swarm.step(@water, 0.004, @ticks, tick_seconds)
+  homecoming = if @has_bloom() { homecoming_in_a_bloom } else { usual_homecoming }
+  @swarm.step(@water, homecoming, @ticks, tick_seconds)
 }

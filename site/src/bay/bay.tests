@@ -2,7 +2,7 @@ import shading { vec2 }
 import ../rules/census { Census }
 import ../rules/light { Phase }
 import ./helpers { shore_with_gap }
-import ./swarm { place_of }
+import ./swarm { far_away, place_of }
 
 fn drift(edit bay: Bay, seconds: Int) {
   for _ in 0..seconds * ticks_per_second { bay.tick([]) }
@@ -62,4 +62,16 @@ test "a narrow inlet keeps the ebb from flushing the plankton out" {
   set_time_limit(5m)
   (wide, narrow) = (percent_lost_on_the_ebb(Shore()), percent_lost_on_the_ebb(shore_with_gap(16)))
   expect wide > 8.0 and narrow < wide / 5.0
+}
+
+fn count_far_away(bay: Bay) -> Int { bay.swarm.spots.items().count(spot => spot == far_away) }
+
+test "the coast current carries plankton off the chart, and a bloom brings them back" {
+  set_time_limit(3m)
+  var usual = Bay(Shore(), 60_000)
+  drift(edit usual, 3)
+  var blooming = Bay { ..usual, ticks: 100 * ticks_per_second }
+  drift(edit usual, 2)
+  drift(edit blooming, 2)
+  expect 0 < count_far_away(blooming) < count_far_away(usual) * 95 / 100
 }

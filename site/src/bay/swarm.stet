@@ -21,6 +21,10 @@ pub const far_away = Spot {
   y: chart.rows * grains_per_cell - 1,
 }
 
+// They come back in this strip of sea, up the coast from the inlet.
+const homecoming_corner: Vec2 = vec2(300, 1)
+const homecoming_size: Vec2 = vec2(40, 3)
+
 // The gentlest and the strongest shear that it takes to set a plankter off, as the difference in
 // speed between two cells that are side by side.
 const most_timid: F32 = 0.8
@@ -84,7 +88,7 @@ pub fn Swarm.step(edit self, water: Water, homecoming: F32, tick: Int, seconds: 
       dart = (chance - 0.5) * darting_speed * seconds
       spot = spot_at(drifted(place_of(spot), water, seconds) + dart)
     } else if luck(k, draw +% 2) < homecoming * seconds {
-      spot = spot_at(vec2(304, 1) + chance * vec2(56, 3))
+      spot = spot_at(homecoming_corner + chance * homecoming_size)
     }
   })
 
