@@ -73,3 +73,22 @@ test "the headland is covered with green trees" {
   colors = List.filled_by(12, k => color_at(tab, 255.0 + F64(k) * 3.0, 195))
   expect colors.count(color => color.green > 25 and color.green > color.red + 10) >= 2
 }
+
+test "a wake goes dark once it's spent, and Reveal shows it in rose" {
+  set_time_limit(8m)
+  tab = open_bay()
+
+  // A single stroke would carry its spent water off, and draw fresh water in behind it.
+  drag_along(tab, List.filled_by(7, k => (if k % 2 == 0 { 180.0 } else { 230.0 }, 70.0)))
+  pass_time(tab, 3500ms)
+  point_at(tab, 340, 150)
+  look(tab)
+  spent = color_at(tab, 203, 70)
+  expect spent.blue < 80 and spent.red < 30
+
+  tab.click("Reveal")
+  look(tab)
+  expect color_at(tab, 203, 70).red > 50
+  untouched = color_at(tab, 235, 120)
+  expect untouched.red < 30 and untouched.blue > 55
+}

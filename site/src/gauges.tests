@@ -29,7 +29,7 @@ test "the figures on the page add up while plankton flash, rest and cross the in
   expect tab.bounding_box(css(".bay")).width < tab.bounding_box(css(".sea")).width
 }
 
-test "the page says how wide the inlet is, or that it's closed" {
+test "the page says how wide the inlet is, or that it's closed, and a new night restores it" {
   set_time_limit(3m)
   tab = open_bay()
   tab.click("Sand")
@@ -41,6 +41,10 @@ test "the page says how wide the inlet is, or that it's closed" {
   drag_along(tab, [(260.0, 109.0), (310.0, 109.0)])
   pass_time(tab, 300ms)
   expect tab.is_visible("Tide rising · Inlet 3.5 m")
+
+  tab.click("New night")
+  pass_time(tab, 100ms)
+  expect tab.is_visible("Tide rising · Inlet 21.5 m")
 }
 
 test "the counting goes on after the browser takes the GPU away" {

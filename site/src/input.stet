@@ -8,12 +8,15 @@ import ./world { World }
 type Move = hover(Vec2) | drag(Vec2) | leave
 
 pub var tool = Tool.fingers
+pub var shows_dark_plankton = false
 var moves: List<Move> = []
 
 // The pointer that's pressed. Other fingers are ignored until it's lifted.
 var pressing: Int? = none
 
 pub fn choose(chosen: Tool) { @tool = chosen }
+
+pub fn toggle_dark_plankton() { @shows_dark_plankton = not @shows_dark_plankton }
 
 pub fn press(event: PointerEvent) {
   if @pressing is none and event.button == 0 { @pressing = event.id }
@@ -43,6 +46,7 @@ fn is_second_finger(event: PointerEvent) -> Bool { @pressing is some(first) and 
 
 pub fn pass_to(edit world: World) {
   world.hold(@tool)
+  world.shows_dark_plankton = @shows_dark_plankton
   for move in replace(edit @moves, []) {
     match move {
       :hover(at) => world.point(at, false)

@@ -16,9 +16,12 @@ const tick_ms = 1000.0 / F64(ticks_per_second)
 const most_ticks_per_frame = 3.0
 
 pub var has_gpu: Bool? = none
+var nights = 1
 var screen: HTMLCanvasElement? = none
 
 pub fn show_on(canvas: HTMLCanvasElement) { @screen = canvas }
+
+pub fn start_new_night() { @nights += 1 }
 
 // A browser may take its GPU away, as after a long sleep, and then have none for a while.
 task find_gpu {
@@ -35,6 +38,7 @@ task find_gpu {
 
 task run_world {
   run while @has_gpu == true and @screen is some(canvas)
+  restart on @nights
 
   var world = World(population)
 

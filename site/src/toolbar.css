@@ -9,6 +9,7 @@ footer {
 
 p { margin: 0 1rem; text-align: center; color: #b4cbe2; text-shadow: 0 0 4px black, 0 0 8px black; }
 .tray { display: flex; gap: 2px; padding: 4px; pointer-events: auto; }
+hr { height: auto; margin: 4px; border: 0; border-left: 1px solid #7dd3fc2b; }
 button[aria-pressed="true"] { color: #8fe3ff; background: #38bdf82b; }
 
 @media (max-width: 34rem) {

@@ -2,6 +2,7 @@
 import icons { Icon }
 import widgets/shortcuts
 import ./input
+import ./play
 import ./visitors/hand { Tool }
 
 table label(tool: Tool) -> Str {
@@ -45,6 +46,20 @@ pub view Toolbar() {
           {label(tool)}
         </button>
       }
+      <hr/>
+      <button
+        class="ghost"
+        aria-pressed={input.shows_dark_plankton}
+        data-tip="Show ready plankton in blue, and resting ones in rose"
+        on.click={input.toggle_dark_plankton()}
+      >
+        <Icon name={icons.eye}/>
+        "Reveal"
+      </button>
+      <button class="ghost" data-tip="Start again from dusk" on.click={play.start_new_night()}>
+        <Icon name={icons.moon}/>
+        "New night"
+      </button>
     </div>
   </footer>
 }

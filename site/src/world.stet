@@ -15,6 +15,7 @@ pub type World {
   pub readonly boat: Boat = Boat(),
   pub readonly ray: Ray = Ray(),
   pub readonly school: List<Fish> = fish.school(),
+  pub shows_dark_plankton: Bool = false,
 }
 
 pub fn World.new(population: Population) -> World { World { bay: Bay(Shore(), population) } }

@@ -41,6 +41,17 @@ test "a paddle lights the plankton along its path, and leaves the open water bey
   expect census_of(bay).ready == places_of(bay, :ready).size
 }
 
+test "a second sweep lights fresh plankton, and none that the first one spent" {
+  set_time_limit(3m)
+  var bay = Bay(Shore(), 20_000)
+  sweep(edit bay)
+  was_lit = bay.swarm.plankton.items().map(one => one.light.phase == :flashing)
+  drift(edit bay, 3)
+  sweep(edit bay)
+  expect was_lit.has(true) and census_of(bay).flashing > 100
+  for k, one in bay.swarm.plankton.items() { expect not was_lit[k] or one.light.phase == :resting }
+}
+
 test "plankton slide off a new sandbar" {
   var bay = Bay(Shore(), 20_000)
   bay.reshape(:heap, vec2(150, 80), vec2(150, 120))

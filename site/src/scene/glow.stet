@@ -2,18 +2,22 @@
 // only what the currents make of those.
 import graphics { Frame, RenderPass, Sampler, Texture }
 import shading { Camera2d, Rgb, Vec2, direction, rgb, smoothstep, sqrt, transparent }
-import ../bay/bay { Bay }
 import ../bay/shapes { world_size }
 import ../bay/swarm { far_away, luck, place_of }
 import ../rules/chart { columns, rows }
 import ../rules/light { Light, full_store }
 import ../rules/shear
+import ../world { World }
 
 const dots_per_cell = 5
 
 // A flash starts out nearly white, and sinks to deep blue as its store runs down.
 const first_light = rgb(0.07, 0.55, 1)
 const last_light = rgb(0.004, 0.1, 1)
+
+// Dark plankton give no light, but the viewer can ask to see them in these colors.
+const ready_tint = rgb(0.002, 0.022, 0.1)
+const resting_tint = rgb(0.3, 0.028, 0.1)
 
 // The share of a dot's light that's still there a tick later, which draws it out into a streak.
 const lingering: F32 = 0.88
@@ -25,7 +29,7 @@ const golden_angle: F32 = 2.4
 pub type Glow { dots: Texture, halo: Texture }
 
 // `ticks` is how many have passed since the last frame.
-pub fn Glow.draw(edit frame: Frame, bay: Bay, ticks: Int) -> Glow {
+pub fn Glow.draw(edit frame: Frame, world: World, ticks: Int) -> Glow {
   kept = lingering.pow(F32(ticks))
   (width, height) = (columns * dots_per_cell, rows * dots_per_cell)
   sampler = Sampler { repeats: false, most_mipmaps: 6 }
@@ -37,7 +41,7 @@ pub fn Glow.draw(edit frame: Frame, bay: Bay, ticks: Int) -> Glow {
     (edit pass, before) => {
       pass.camera = Camera2d { top_left: Vec2.zero(), size: world_size }
       pass.fill(pixel => before.load(pixel.column(), pixel.row()).rgb() * kept)
-      draw_dots(edit pass, bay, 1 - kept)
+      draw_dots(edit pass, world, 1 - kept)
     },
   )
 
@@ -51,8 +55,10 @@ pub fn Glow.draw(edit frame: Frame, bay: Bay, ticks: Int) -> Glow {
   Glow { dots, halo }
 }
 
-fn draw_dots(edit pass: RenderPass, bay: Bay, exposure: F32) {
-  (camera, swarm) = (pass.camera, bay.swarm)
+fn draw_dots(edit pass: RenderPass, world: World, exposure: F32) {
+  (camera, shows_dark) = (pass.camera, world.shows_dark_plankton)
+  swarm = world.bay.swarm
+  flows = world.bay.water.flows.cells
   pass.draw(
     :points,
     swarm.spots.size,
@@ -60,10 +66,15 @@ fn draw_dots(edit pass: RenderPass, bay: Bay, exposure: F32) {
     :add,
     (k, _) => {
       (spot, light) = (swarm.spots.items()[k], swarm.plankton.items()[k].light)
-      if spot == far_away or light.phase != :flashing { return none }
+      if spot == far_away or (light.phase != :flashing and not shows_dark) { return none }
 
-      felt = shear.at(bay.water.flows.cells.items(), spot)
-      (camera.project(place_of(spot)), flash_color(light) * brightness(k, felt))
+      color = match light.phase {
+        :ready => ready_tint
+        :flashing => flash_color(light) * brightness(k, shear.at(flows.items(), spot))
+        :resting => resting_tint * (1 - share_left(light) * 0.6)
+      }
+
+      (camera.project(place_of(spot)), color)
     },
     (_, color, _) => color.with_alpha(exposure),
   )
@@ -76,8 +87,10 @@ fn brightness(k: Int, felt_shear: i32) -> F32 {
   (0.35 + roughness) * (2 + luck(k, 1).powi(60) * 20)
 }
 
+fn share_left(light: Light) -> F32 { F32(light.store) / F32(full_store) }
+
 fn flash_color(light: Light) -> Rgb {
-  left = F32(light.store) / F32(full_store)
+  left = share_left(light)
   last_light.mix(first_light, left.powi(4)) * (left * 0.7 + left.powi(12) * 2)
 }
 

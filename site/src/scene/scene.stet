@@ -27,7 +27,7 @@ pub fn draw(world: World, canvas: HTMLCanvasElement, ticks: Int) {
     sea_tide: bay.tide.sea_level() / high_water,
   }
 
-  glow = Glow.draw(edit frame, bay, ticks)
+  glow = Glow.draw(edit frame, world, ticks)
   frame.render_to_screen(black, (edit pass) => {
     pass.camera = night.framing.camera
     pass.fill(pixel => land_and_water(night.framing.place_of(pixel), night, glow, bay.water.ground))
