@@ -12,10 +12,15 @@ pub type Phase = ready | flashing | resting
 pub type Store = i32 where 0 <= it <= full_store
 
 // Other modules can't write these fields, so `tick` is the only way to change them.
-pub type Light { pub readonly phase: Phase, pub readonly store: Store }
-  claim if @phase == :ready { @store == full_store }
-  claim if @phase == :resting { @store < full_store }
-  claim if @phase == :flashing { @store > 0 and @store % spent_each_tick == 0 }
+pub type Light { pub readonly phase: Phase, pub readonly store: Store } where can_hold(phase, store)
+
+fn can_hold(phase: Phase, store: Store) -> Bool {
+  match phase {
+    :ready => store == full_store
+    :flashing => store > 0 and store % spent_each_tick == 0
+    :resting => store < full_store
+  }
+}
 
 pub fn Light.new() -> Light { Light { phase: :ready, store: full_store } }
 
