@@ -6,3 +6,6 @@ html, body { height: 100%; overflow: hidden; background: #030a18; user-select: n
 canvas { position: fixed; inset: 0; width: 100%; height: 100%; touch-action: none; cursor: crosshair; }
 .alert { position: fixed; top: 45%; left: 50%; translate: -50%; }
 .glass { border: 1px solid #7dd3fc1f; border-radius: 12px; background: #030914c4; }
+
+/* A white tooltip would dazzle in so dark a picture. */
+.floating-panel { color: #d9e8f6; background: #12263d; }

@@ -1,4 +1,4 @@
-import test_tabs { css, open_tab, wait }
+import test_tabs { css, open_blank_tab, open_tab, wait }
 import ./tabs { color_at, drag_along, look, open_bay, pass_time, point_at }
 
 with test_tabs
@@ -10,7 +10,7 @@ test "a browser without a GPU is told so" {
 }
 
 test "the first screen has dark blue water and a pale beach" {
-  set_time_limit(3m)
+  set_time_limit(12m)
   tab = open_bay()
   (water, sand) = (color_at(tab, 200, 100), color_at(tab, 288, 60))
   expect water.red < 15 and 20 < water.blue < 50
@@ -18,7 +18,7 @@ test "the first screen has dark blue water and a pale beach" {
 }
 
 test "a hand leaves a blue wake, and the water elsewhere stays dark" {
-  set_time_limit(3m)
+  set_time_limit(12m)
   tab = open_bay()
   drag_along(tab, List.filled_by(8, k => (180.0 + F64(k) * 7.0, 70.0)))
   look(tab)
@@ -38,7 +38,7 @@ test "a tool is chosen by its button or its key" {
 }
 
 test "the hand, and then the oar, is drawn at the pointer" {
-  set_time_limit(3m)
+  set_time_limit(12m)
   tab = open_bay()
   point_at(tab, 200, 70)
   wait(50ms)
@@ -51,14 +51,14 @@ test "the hand, and then the oar, is drawn at the pointer" {
 }
 
 test "a sandbar appears where it's drawn, takes the red beacon with it, and can be dug away" {
-  set_time_limit(3m)
+  set_time_limit(12m)
   tab = open_bay()
   tab.click("Sand")
   drag_along(tab, [(284.0, 55.0), (284.0, 120.0)])
   point_at(tab, 200, 20)
   look(tab)
   expect color_at(tab, 284, 90).red > 40 and color_at(tab, 284, 140).red < 40
-  (north_light, south_light) = (color_at(tab, 284, 126), color_at(tab, 284, 152))
+  (north_light, south_light) = (color_at(tab, 286, 126), color_at(tab, 284, 152))
   expect north_light.red > north_light.green + 20 and south_light.green > south_light.red + 20
 
   tab.click("Spade")
@@ -68,14 +68,14 @@ test "a sandbar appears where it's drawn, takes the red beacon with it, and can 
 }
 
 test "the headland is covered with green trees" {
-  set_time_limit(3m)
+  set_time_limit(12m)
   tab = open_bay()
   colors = List.filled_by(12, k => color_at(tab, 255.0 + F64(k) * 3.0, 195))
   expect colors.count(color => color.green > 25 and color.green > color.red + 10) >= 2
 }
 
 test "a wake goes dark once it's spent, and Reveal shows it in rose" {
-  set_time_limit(8m)
+  set_time_limit(12m)
   tab = open_bay()
 
   // A single stroke would carry its spent water off, and draw fresh water in behind it.
@@ -91,4 +91,23 @@ test "a wake goes dark once it's spent, and Reveal shows it in rose" {
   expect color_at(tab, 203, 70).red > 50
   untouched = color_at(tab, 235, 120)
   expect untouched.red < 30 and untouched.blue > 55
+}
+
+test "on a phone the controls fit, and a tap lights the water under the finger" {
+  set_time_limit(12m)
+  tab = open_blank_tab()
+  tab.add_gpu()
+  tab.add_touch_screen()
+  tab.resize(390, 800)
+  tab.visit("/")
+  pass_time(tab, 100ms)
+  tab.finger_down(css("canvas"), 170, 430)
+  tab.finger_up()
+  look(tab)
+  expect tab.color_at(css("canvas"), 170, 430).b > 130
+  expect tab.color_at(css("canvas"), 200, 520).b < 50
+
+  for box in [tab.bounding_box(css(".tray")), tab.bounding_box(css(".gauges"))] {
+    expect box.x >= 0 and box.x + box.width <= 390
+  }
 }

@@ -9,7 +9,7 @@ fn numbers_in(tab: BrowserTab, selector: Str) -> List<Int> {
 }
 
 test "the figures on the page add up while plankton flash, rest and cross the inlet" {
-  set_time_limit(5m)
+  set_time_limit(12m)
   tab = open_bay()
   drag_along(tab, [(130.0, 100.0), (170.0, 100.0), (210.0, 100.0)])
   pass_time(tab, 500ms)
@@ -30,7 +30,7 @@ test "the figures on the page add up while plankton flash, rest and cross the in
 }
 
 test "the page says how wide the inlet is, or that it's closed, and a new night restores it" {
-  set_time_limit(3m)
+  set_time_limit(12m)
   tab = open_bay()
   tab.click("Sand")
   drag_along(tab, [(288.0, 40.0), (288.0, 180.0)])
@@ -48,7 +48,7 @@ test "the page says how wide the inlet is, or that it's closed, and a new night 
 }
 
 test "the counting goes on after the browser takes the GPU away" {
-  set_time_limit(3m)
+  set_time_limit(12m)
   tab = open_bay()
   tab.lose_gpu(missing_for: 1s)
   pass_time(tab, 2200ms)

@@ -1,6 +1,7 @@
 // What the viewer has done since the last frame. Every move is kept, so that even a click that's
 // over between two frames reaches the world.
 import shading { Vec2, vec2 }
+import ./play
 import ./scene/framing { Framing }
 import ./visitors/hand { Tool }
 import ./world { World }
@@ -27,7 +28,7 @@ pub fn follow(event: PointerEvent) {
   if is_second_finger(event) { return }
   size = vec2(F32(max(event.width, 1.0)), F32(max(event.height, 1.0)))
   at = Framing(size.x, size.y).place_at(vec2(F32(event.x), F32(event.y)) / size)
-  @moves.push(if @pressing is none { :hover(at) } else { :drag(at) })
+  record(if @pressing is none { :hover(at) } else { :drag(at) })
 }
 
 pub fn release(event: PointerEvent) {
@@ -39,7 +40,12 @@ pub fn release(event: PointerEvent) {
 pub fn leave(event: PointerEvent) {
   if is_second_finger(event) { return }
   @pressing = none
-  @moves.push(:leave)
+  record(:leave)
+}
+
+// Without a GPU there's no world to take the moves, and they would pile up.
+fn record(move: Move) {
+  if play.has_gpu == true { @moves.push(move) }
 }
 
 fn is_second_finger(event: PointerEvent) -> Bool { @pressing is some(first) and first != event.id }

@@ -10,13 +10,14 @@ import ./figures { lit, outside_ellipse, relative }
 import ./framing { Framing }
 import ./glow { Glow }
 
-const scales = rgb(0.2, 0.36, 0.42)
-const ray_skin = rgb(0.06, 0.12, 0.2)
-const ray_spots = rgb(0.5, 0.7, 0.8)
+const scales = rgb(0.24, 0.6, 0.8)
+const ray_skin = rgb(0.07, 0.19, 0.36)
+const ray_spots = rgb(0.6, 1, 1.2)
 
+// An animal that's been buried by a great heap of sand stays hidden until it's dug out.
 pub fn draw(edit pass: RenderPass, world: World, framing: Framing, glow: Glow) {
   pass.draw_quads(
-    gpu.Buffer.of([world.ray]),
+    gpu.Buffer.of([world.ray].filter(ray => world.bay.shore.height_at(ray.body.at) < 0)),
     :premultiplied,
     ray => framing.square(ray.body.at, 19),
     (pixel, ray) => {
@@ -26,7 +27,7 @@ pub fn draw(edit pass: RenderPass, world: World, framing: Framing, glow: Glow) {
   )
 
   pass.draw_quads(
-    gpu.Buffer.of(world.school),
+    gpu.Buffer.of(world.school.filter(fish => world.bay.shore.height_at(fish.body.at) < 0)),
     :premultiplied,
     fish => framing.square(fish.body.at, 4),
     (pixel, fish) => {

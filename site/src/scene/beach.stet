@@ -15,7 +15,7 @@ pub fn color(at: Vec2, ground: Ground, dryness: F32, tilt: F32) -> Rgb {
   grain = (noise(at * 3.1) - 0.5) * 0.2
   damp = mix(0.42, 1, smoothstep(0, 2.6, dryness + mottle - 0.5))
   bare = sand * ((0.6 + mottle * 0.4 + tilt * 0.2 + ripples + grain) * damp * pebbles(at))
-  bare.mix(leaf_litter, smoothstep(6, 12, ground.wild + (mottle - 0.5) * 6))
+  bare.mix(leaf_litter, smoothstep(9, 13, ground.wild + (mottle - 0.5) * 6))
 }
 
 // How much pebbles lighten or darken the sand. Each square of a lattice may have one in it.

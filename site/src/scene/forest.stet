@@ -12,7 +12,7 @@ import ./glow { Glow }
 import ./night { Night, ground_at, toward_moon }
 
 const spacing: F32 = 8
-const lattice_corner: Vec2 = vec2(-240, -96)
+const lattice_corner: Vec2 = vec2(-244, -99)
 const lattice_columns = 71
 const tree_count = lattice_columns * 51
 

@@ -12,9 +12,10 @@ pub const toward_moon: Vec2 = vec2(0.75, -0.66)
 // `bay_tide` and `sea_tide` run from -1 at low water to 1 at high water.
 pub data Night { framing: Framing, time: F32, bay_tide: F32, sea_tide: F32 }
 
-// The height on the beach that the water has reached.
+// The height on the beach that the water has reached. It stays low, so that a sandbar that holds
+// the water back never looks drowned.
 pub fn Night.waterline(self, at: Vec2) -> F32 {
-  1.5 + mix(@bay_tide, @sea_tide, smoothstep(-3, 3, at.x - F32(chart.inlet_column))) * 1.5
+  0.7 + mix(@bay_tide, @sea_tide, smoothstep(-3, 3, at.x - F32(chart.inlet_column)))
 }
 
 // This runs from 0 in the shelter of the bay to 1 in the open sea.
