@@ -60,6 +60,13 @@ test "plankton slide off a new sandbar" {
   expect places_of(bay, :ready).count(at => bay.shore.height_at(at) > 0) == 0
 }
 
+test "a sandbar that's drawn across the mouth shuts the tide out" {
+  var bay = Bay(Shore(), 1)
+  bay.reshape(:heap, vec2(288, 40), vec2(288, 180))
+  for _ in 0..15 * ticks_per_second { bay.tide.step(tick_seconds) }
+  expect bay.tide.sea_level() > 0.19 and bay.tide.bay_level().abs() < 0.001
+}
+
 // The percentage of its plankton that a bay loses in the eight seconds when the ebb is strongest.
 fn percent_lost_on_the_ebb(shore: Shore) -> F64 {
   var bay = Bay(shore, 4000)
