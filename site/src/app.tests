@@ -107,6 +107,9 @@ test "on a phone the controls fit, and a tap lights the water under the finger" 
   expect tab.color_at(css("canvas"), 170, 430).b > 130
   expect tab.color_at(css("canvas"), 200, 520).b < 50
 
+  // The green beacon has turned with the rest of the picture.
+  expect tab.color_at(css("canvas"), 275, 574).g > 150
+
   for box in [tab.bounding_box(css(".tray")), tab.bounding_box(css(".gauges"))] {
     expect box.x >= 0 and box.x + box.width <= 390
   }
