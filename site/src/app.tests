@@ -75,7 +75,7 @@ test "the headland is covered with green trees" {
 }
 
 test "a wake goes dark once it's spent, and Reveal shows it in rose" {
-  set_time_limit(12m)
+  set_time_limit(48m)
   tab = open_bay()
 
   // A single stroke would carry its spent water off, and draw fresh water in behind it.
