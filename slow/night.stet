@@ -1,0 +1,73 @@
+// A night in which the viewer draws an inlet at dusk, and touches nothing more.
+import shading { Vec2, vec2 }
+import ../site/src/bay/bay { ticks_per_second }
+import ../site/src/bay/shore { brush_radius }
+import ../site/src/rules/census { Census }
+import ../site/src/rules/chart
+import ../site/src/world { World }
+
+const population = 4000
+const seconds_per_reading = 15
+const readings_per_span = 8
+pub const span_count = 6
+pub const untouched_meters = 21.5
+
+// A reading is the percentage of dusk's plankton that's in the bay.
+pub type Night { pub readonly meters: F64, world: World, readings: List<F64> = [] }
+
+// Leaves a gap of this width in the middle of the mouth.
+pub fn Night.new(meters: F64) -> Night {
+  var world = World(population)
+  setback = F32(meters) * chart.cells_per_meter / 2 + brush_radius
+  if meters == 0.0 {
+    draw_sandbar(edit world, 40, 180)
+  } else if meters < untouched_meters {
+    draw_sandbar(edit world, 40, 108 - setback)
+    draw_sandbar(edit world, 180, 108 + setback)
+  }
+
+  Night { meters, world }
+}
+
+// The sandbar runs along the census line.
+fn draw_sandbar(edit world: World, from_row: F32, to_row: F32) {
+  world.hold(:sand)
+  for row in [from_row, to_row] { world.point(vec2(F32(chart.inlet_column), row), true) }
+  world.stop_pointing()
+}
+
+pub fn Night.is_closed(self) -> Bool { @world.bay.inlet.width == 0 }
+
+pub fn Night.reading_at(self, seconds: Int) -> F64 { @readings[seconds / seconds_per_reading - 1] }
+
+// The average over the latest span.
+pub fn Night.held(self) -> F64 {
+  @readings[@readings.size - readings_per_span..].sum(reading => reading) / F64(readings_per_span)
+}
+
+fn Night.pass_span(edit self) {
+  for _ in 0..readings_per_span {
+    for _ in 0..seconds_per_reading * ticks_per_second { @world.tick() }
+    census = Census.total(@world.bay.swarm.count_batches().items())
+    @readings.push(100.0 * F64(census.population()) / F64(census.founders))
+  }
+}
+
+// Runs each night for two more minutes, and prints what their bays held.
+pub fn watch(edit nights: [Night], span: Int) {
+  for edit night in nights { night.pass_span() }
+  figures = nights.map(night => "{night.held().to_fixed(1)}% at {night.meters.to_fixed(1)} m")
+  Console.print("Minutes {span * 2} to {span * 2 + 2}: {figures.join(", ")}")
+}
+
+pub fn is_narrowing_harmless(nights: [Night]) -> Bool {
+  nights.all(
+    one => nights.all(other => one.meters >= other.meters or one.held() >= other.held() - 2.0)
+  )
+}
+
+pub data Broken { rule: Text }
+
+pub fn insist(holds: Bool, rule: Str) {
+  if not holds { fail Broken { rule } }
+}
