@@ -2,7 +2,7 @@
 import ./night { Night, insist, is_narrowing_harmless, span_count, untouched_meters, watch }
 
 fn main() {
-  var nights = [untouched_meters, 14.0, 8.0, 4.0, 2.0, 0.0].map(meters => Night(meters))
+  var nights = [untouched_meters, 14.0, 8.0, 4.0, 2.0, 0.0].map(meters => Night(meters, :middle))
   for span in 0..span_count {
     watch(edit nights, span)
     [untouched, _, eight, four, two, closed] = nights else panic("there are six nights")

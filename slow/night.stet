@@ -1,5 +1,5 @@
 // A night in which the viewer draws an inlet at dusk, and touches nothing more.
-import shading { Vec2, vec2 }
+import shading { mix, vec2 }
 import ../site/src/bay/bay { ticks_per_second }
 import ../site/src/bay/shore { brush_radius }
 import ../site/src/rules/census { Census }
@@ -15,15 +15,29 @@ pub const untouched_meters = 21.5
 // A reading is the percentage of dusk's plankton that's in the bay.
 pub type Night { pub readonly meters: F64, world: World, readings: List<F64> = [] }
 
-// Leaves a gap of this width in the middle of the mouth.
-pub fn Night.new(meters: F64) -> Night {
+// The census line meets the headlands at these rows.
+const north_bank: F32 = 65
+const south_bank: F32 = 151
+
+// `share` is how much of the sand is north of the gap.
+pub table Place | share: F32 {
+  north         | 0
+  middle        | 0.5
+  south         | 1
+}
+
+// Leaves a gap of this width in the mouth.
+pub fn Night.new(meters: F64, place: Place) -> Night {
   var world = World(population)
-  setback = F32(meters) * chart.cells_per_meter / 2 + brush_radius
+  gap = F32(meters) * chart.cells_per_meter
+  north_tip = mix(north_bank, south_bank - gap, place.share)
   if meters == 0.0 {
     draw_sandbar(edit world, 40, 180)
   } else if meters < untouched_meters {
-    draw_sandbar(edit world, 40, 108 - setback)
-    draw_sandbar(edit world, 180, 108 + setback)
+    if place != :north { draw_sandbar(edit world, 40, north_tip - brush_radius) }
+    if place != :south {
+      draw_sandbar(edit world, 180, north_tip + gap + brush_radius)
+    }
   }
 
   Night { meters, world }

@@ -2,6 +2,7 @@ import shading { vec2 }
 import ../rules/census { Census }
 import ../rules/light { Phase }
 import ./helpers { shore_with_gap }
+import ./shore { brush_radius }
 import ./swarm { far_away, place_of }
 
 fn drift(edit bay: Bay, seconds: Int) {
@@ -65,6 +66,56 @@ test "a sandbar that's drawn across the mouth shuts the tide out" {
   bay.reshape(:heap, vec2(288, 40), vec2(288, 180))
   for _ in 0..15 * ticks_per_second { bay.tide.step(tick_seconds) }
   expect bay.tide.sea_level() > 0.19 and bay.tide.bay_level().abs() < 0.001
+}
+
+fn pass_tide(edit bay: Bay, seconds: Int) {
+  for _ in 0..seconds * ticks_per_second {
+    bay.ticks += 1
+    bay.tide.step(tick_seconds)
+  }
+}
+
+// Each is a column for the sandbars, and how far the gap is from the north bank to the south one.
+const inlet_places: List<(F32, F32)> = [(288, 0), (288, 0.5), (288, 1), (270, 0.5), (300, 0.5)]
+
+fn bay_with_inlet(gap: F32, place: (F32, F32)) -> Bay {
+  (column, southward) = place
+  north_tip = 65 + (86 - gap) * southward
+  var bay = Bay(Shore(), 1)
+  bay.reshape(:heap, vec2(column, 30), vec2(column, north_tip - brush_radius))
+  bay.reshape(:heap, vec2(column, 190), vec2(column, north_tip + gap + brush_radius))
+  bay
+}
+
+// How far the bay falls on its first ebb, for each cell of its inlet's width.
+fn ebb_per_width(take bay: Bay) -> F32 {
+  var highest: F32 = 0, fall: F32 = 0
+  for _ in 0..65 {
+    pass_tide(edit bay, 1)
+    highest = max(highest, bay.tide.bay_level())
+    fall = max(fall, highest - bay.tide.bay_level())
+  }
+
+  fall / bay.inlet.width
+}
+
+// A faster stream is a jet, which throws plankton too far out for the flood to bring them back.
+test "wherever the inlet is narrowed, the ebb runs through it more slowly than it did" {
+  set_time_limit(5m)
+  place = each(inlet_places)
+  untouched = ebb_per_width(Bay(Shore(), 1))
+  for gap in [80, 68, 56, 44, 32, 16, 8] {
+    expect 0 < ebb_per_width(bay_with_inlet(F32(gap), place)) < untouched
+  }
+}
+
+test "whatever the inlet, a bloom comes while the bay is filling" {
+  set_time_limit(5m)
+  var bay = bay_with_inlet(F32(each(86, 56, 32, 8)), each(inlet_places))
+  while not bay.has_bloom() { pass_tide(edit bay, 1) }
+  before = bay.tide.bay_level()
+  while bay.has_bloom() { pass_tide(edit bay, 1) }
+  expect bay.tide.bay_level() > before
 }
 
 // The percentage of its plankton that a bay loses in the eight seconds when the ebb is strongest.
