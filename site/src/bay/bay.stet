@@ -37,7 +37,7 @@ pub fn Bay.has_bloom(self) -> Bool { 94 <= @ticks / ticks_per_second % 120 < 118
 pub fn Bay.reshape(edit self, work: Earthwork, from: Vec2, to: Vec2) {
   @shore.reshape(work, from, to)
   @inlet = Inlet.of(@shore)
-  @tide.survey(@shore)
+  @tide.survey(@shore, @inlet)
   @water.survey(@shore)
 }
 

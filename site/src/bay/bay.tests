@@ -121,7 +121,7 @@ test "whatever the inlet, a bloom comes while the bay is filling" {
 // The percentage of its plankton that a bay loses in the eight seconds when the ebb is strongest.
 fn percent_lost_on_the_ebb(shore: Shore) -> F64 {
   var bay = Bay(shore, 4000)
-  for _ in 0..29 * ticks_per_second { bay.tide.step(tick_seconds) }
+  for _ in 0..35 * ticks_per_second { bay.tide.step(tick_seconds) }
   drift(edit bay, 8)
   census = census_of(bay)
   100.0 - 100.0 * F64(census.population()) / F64(census.founders)

@@ -1,11 +1,12 @@
 // The tide. The open sea rises and falls by the clock, and the bay follows as fast as water can run
-// in and out over the sea bed. Nothing here knows where the inlet is, so a channel of any shape
-// holds the tide back just by being narrow and shallow.
+// in and out over the sea bed. A channel of any shape holds the tide back by being narrow and
+// shallow, and the inlet's width also sets how fast the tide can run.
 //
 // A level is a share of the bay's depth, above or below its mean.
 import math { tau }
 import shading { saturate }
 import ../rules/chart
+import ./inlet { Inlet }
 import ./shore { Shore, deepest }
 
 pub const period_seconds = 60.0
@@ -22,6 +23,14 @@ const first_sea_column = plot_columns - 8
 const gravity: F32 = 1300
 const bed_friction: F32 = 2
 
+// The tide runs no faster than this through the untouched inlet, in plots a second. Narrowing
+// lowers that limit, but never so far that a spade's channel would let no tide in.
+const natural_top_speed: F32 = 1.1
+const least_top_speed: F32 = 0.4
+
+// The untouched inlet's width, in cells.
+const natural_width: F32 = 86
+
 // `wetness` is the share of the plot that's under water, and `openness` is how freely water crosses
 // it. `east` and `south` are the flows to the next plots, and `rise` is how fast the level goes up.
 data Plot {
@@ -33,11 +42,12 @@ data Plot {
   south: F32 = 0,
 }
 
-pub type Tide { plots: List<Plot>, time: F64 = 0.0 } where plots.size == plot_count
+pub type Tide { plots: List<Plot>, top_speed: F32 = 0, time: F64 = 0.0 }
+  where plots.size == plot_count
 
 pub fn Tide.new(shore: Shore) -> Tide {
   var tide = Tide { plots: List.filled(plot_count, Plot {}) }
-  tide.survey(shore)
+  tide.survey(shore, Inlet.of(shore))
   tide
 }
 
@@ -45,8 +55,16 @@ pub inline fn plot_of(column: Int, row: Int) -> Int {
   row / plot_size * plot_columns + column / plot_size
 }
 
+// The sea bed alone would let nearly the whole tide through a narrowed inlet, as a jet that flushes
+// out more plankton than a broad stream does. The limit falls steeply, so that even a short sandbar
+// saves more of them than its eddies lose.
+fn top_speed_through(inlet: Inlet) -> F32 {
+  max(natural_top_speed * (inlet.width / natural_width).powi(4), least_top_speed)
+}
+
 // Call this whenever the shore has changed.
-pub fn Tide.survey(edit self, shore: Shore) {
+pub fn Tide.survey(edit self, shore: Shore, inlet: Inlet) {
+  @top_speed = top_speed_through(inlet)
   for edit plot in @plots { (plot.wetness, plot.openness) = (0, 0) }
 
   share = 1 / F32(plot_size * plot_size)
@@ -64,11 +82,11 @@ pub fn Tide.step(edit self, seconds: F32) {
   for k in 0..plot_count {
     plot = @plots[k]
     if (k + 1) % plot_columns != 0 {
-      @plots[k].east = next_flow(plot.east, plot, @plots[k + 1], seconds)
+      @plots[k].east = @next_flow(plot.east, plot, @plots[k + 1], seconds)
     }
 
     if k + plot_columns < plot_count {
-      @plots[k].south = next_flow(plot.south, plot, @plots[k + plot_columns], seconds)
+      @plots[k].south = @next_flow(plot.south, plot, @plots[k + plot_columns], seconds)
     }
   }
 
@@ -76,10 +94,13 @@ pub fn Tide.step(edit self, seconds: F32) {
 }
 
 // Water runs downhill, and the sea bed slows it.
-fn next_flow(flow: F32, from: Plot, to: Plot, seconds: F32) -> F32 {
+fn Tide.next_flow(self, flow: F32, from: Plot, to: Plot, seconds: F32) -> F32 {
   openness = min(from.openness, to.openness)
   if openness == 0 { return 0 }
-  flow + (gravity * openness * (from.level - to.level) - bed_friction * flow) * seconds
+
+  free = flow + (gravity * openness * (from.level - to.level) - bed_friction * flow) * seconds
+  most = @top_speed * min(from.wetness, to.wetness)
+  free.clamp(-most, most)
 }
 
 fn Tide.fill_plots(edit self, seconds: F32) {

@@ -13,9 +13,10 @@ fn range_in_bay(shore: Shore) -> F32 {
 }
 
 test "the narrower the inlet, the less of the tide gets into the bay" {
-  expect 0.85 < range_in_bay(Shore()) < 1.05
-  expect 0.3 < range_in_bay(shore_with_gap(28)) < 0.7
-  expect 0.03 < range_in_bay(shore_with_gap(16)) < 0.25
+  expect 0.75 < range_in_bay(Shore()) < 0.85
+  expect 0.2 < range_in_bay(shore_with_gap(56)) < 0.3
+  expect 0.1 < range_in_bay(shore_with_gap(28)) < 0.2
+  expect 0.03 < range_in_bay(shore_with_gap(16)) < 0.1
   expect range_in_bay(shore_with_gap(-14)) < 0.01
 }
 

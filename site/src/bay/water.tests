@@ -1,6 +1,7 @@
 import shading { random }
 import ./currents { velocity_at }
 import ./helpers { shore_with_gap, tick }
+import ./inlet { Inlet }
 
 fn water_after(ticks: Int, shore: Shore, stirrers: [Stirrer]) -> Water {
   var water = Water(shore), tide = Tide(shore)
@@ -46,7 +47,7 @@ test "the water calms down after wild digging, heaping and stirring, even at the
     var stirrers = List<Stirrer>()
     if k < 360 {
       shore.reshape(if k % 20 < 10 { :heap } else { :dig }, at, at + F32(k % 10) * 6)
-      tide.survey(shore)
+      tide.survey(shore, Inlet.of(shore))
       water.survey(shore)
       for from in [at - 20, vec2(320, 0), vec2(320, 216), vec2(384, 100)] {
         velocity = (vec2(320, 100) - from).normalize_or_zero() * 75
