@@ -43,7 +43,7 @@ pub view Gauges() {
     }
     <p class="news" role="status">
       if @reading?.has_bloom == true {
-        "A bloom is drifting down the coast. A wide inlet will let the flood carry it in."
+        "A bloom is drifting down the coast. Even a narrow inlet will let some of it in."
       }
     </p>
   </header>

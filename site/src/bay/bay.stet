@@ -31,8 +31,12 @@ pub fn Bay.new(take shore: Shore, population: Population) -> Bay {
 
 pub fn Bay.time(self) -> F32 { F32(@ticks) * tick_seconds }
 
-// On every other tide, the sea brings back most of what it has taken, in time for the flood.
-pub fn Bay.has_bloom(self) -> Bool { 94 <= @ticks / ticks_per_second % 120 < 118 }
+// On every other tide, the sea brings back most of what it has taken. A narrow inlet's flood lags
+// behind the sea, so a bloom comes just before high water, when every inlet is drawing water in.
+pub fn Bay.has_bloom(self) -> Bool {
+  since_first = @ticks / ticks_per_second - 118
+  since_first >= 0 and since_first % 120 < 16
+}
 
 pub fn Bay.reshape(edit self, work: Earthwork, from: Vec2, to: Vec2) {
   @shore.reshape(work, from, to)

@@ -1,8 +1,9 @@
+import graphics { Grid }
 import shading { vec2 }
 import ../rules/census { Census }
 import ../rules/light { Phase }
 import ./helpers { shore_with_gap }
-import ./shore { brush_radius }
+import ./shore { Ground, brush_radius }
 import ./swarm { far_away, place_of }
 
 fn drift(edit bay: Bay, seconds: Int) {
@@ -139,8 +140,20 @@ test "the coast current carries plankton off the chart, and a bloom brings them 
   set_time_limit(3m)
   var usual = Bay(Shore(), 60_000)
   drift(edit usual, 3)
-  var blooming = Bay { ..usual, ticks: 100 * ticks_per_second }
+  var blooming = Bay { ..usual, ticks: 120 * ticks_per_second }
   drift(edit usual, 2)
   drift(edit blooming, 2)
   expect 0 < count_far_away(blooming) < count_far_away(usual) * 95 / 100
+}
+
+test "the flood carries a bloom in through an inlet of 8 m" {
+  set_time_limit(10m)
+  var bay = Bay(shore_with_gap(32), 1)
+
+  // Plankton that find no water to begin in are all far away.
+  bay.swarm = Swarm(1000, Grid.filled(1, 1, Ground { height: 1, wild: 1 }))
+  expect count_far_away(bay) == 1000
+  while not bay.has_bloom() { pass_tide(edit bay, 1) }
+  drift(edit bay, 28)
+  expect census_of(bay).population() > 100
 }

@@ -21,9 +21,10 @@ pub const far_away = Spot {
   y: chart.rows * grains_per_cell - 1,
 }
 
-// They come back in this strip of sea, up the coast from the inlet.
+// They come back in this strip of sea, up the coast from the inlet. It hugs the shore, since that's
+// all the water that a narrow inlet's flood can reach.
 const homecoming_corner: Vec2 = vec2(300, 1)
-const homecoming_size: Vec2 = vec2(40, 3)
+const homecoming_size: Vec2 = vec2(8, 3)
 
 // The gentlest and the strongest shear that it takes to set a plankter off, as the difference in
 // speed between two cells that are side by side.
