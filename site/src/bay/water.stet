@@ -89,7 +89,9 @@ pub fn Stirrer.grip(self, at: Vec2) -> F32 {
 fn pull_of_the_sea(at: Vec2, velocity: Vec2) -> F32 {
   if at.x < F32(inlet_column) { return 0 }
 
-  offshore = smoothstep(world_size.x - 64, world_size.x, at.x)
+  // The current reaches right up to the mouth. Eddies that lingered there would hand plankton back
+  // by chance, and that would count for more than a small change in the inlet's width.
+  offshore = smoothstep(2, 42, at.x - F32(inlet_column))
   from_edge = min(world_size.x - at.x, min(at.y, world_size.y - at.y))
   offshore + smoothstep(12, 0, from_edge) * (2 + (velocity - coast_current).length() / 3)
 }

@@ -24,10 +24,15 @@ test "a push drives the water ahead of it, and back along both sides" {
 }
 
 test "the flood runs in through the inlet, and not through the sand beside it" {
-  water = water_after(240, shore_with_gap(28), [])
+  water = water_after(360, shore_with_gap(28), [])
   expect velocity_at(water.currents, vec2(288, 108)).x < -2
   expect velocity_at(water.currents, vec2(288, 80)) == Vec2.zero()
   expect velocity_at(water.currents, vec2(370, 108)).y > 5
+}
+
+test "the coast current runs close by the mouth" {
+  water = water_after(120, Shore(), [])
+  expect velocity_at(water.currents, vec2(325, 108)).y > 6
 }
 
 fn is_slower_than(water: Water, speed: F32) -> Bool {
