@@ -6,7 +6,7 @@ A moonlit bay, seen from above and drawn by WebGPU. Its 400,000 plankton drift w
 
 - **Hand** and **Oar** (keys 1 and 2). Drag to stir, or tap to splash. The fish scatter, and if you hold still the ray comes to look.
 - **Sand** and **Spade** (3 and 4). Draw the inlet, or any other sandbar or channel. A tide comes every minute, and each ebb takes plankton out to sea. A narrow inlet holds the tide back.
-- Every other tide, a bloom brings lost plankton back down the coast. Open the inlet to catch it, and narrow it to keep it.
+- Every other tide, a bloom brings lost plankton back down the coast. Even a narrow inlet lets some of it in, so there's no need to reopen yours.
 - **Reveal** shows the plankton that are dark: ready ones in blue, and resting ones in rose.
 - **New night** starts again. So does the page, if the browser takes its GPU away.
 
@@ -21,7 +21,7 @@ These are proved, of the same whole-number code that the GPU runs. The proofs tr
 These are only tested.
 
 - What feeds those rules: rounding the currents to whole numbers, and splitting the plankton into batches to be counted.
-- That a narrower inlet lets in less of the tide, and loses fewer plankton on the ebb.
+- That a narrower inlet lets in less of the tide, at a gentler speed, and loses fewer plankton on the ebb. What that gains over a night is left to the slow checks.
 - That the water goes around the land and stays stable, and that water which turns like a wheel has no shear.
 - The blooms, the inlet's width, and how the boat and the animals move.
 - The figures on the page, and the picture. Tests look in it for the water, sand, trees, wakes, hand, oar, boat, animals, beacons and fireflies.
@@ -47,6 +47,13 @@ It's all in site/src. Start with world.stet.
 | scene/ | The shaders. There are no images or meshes |
 | app, play, input, toolbar, gauges | The page |
 
-`stet prove` checks the proofs. `stet test` takes about five minutes, since the page's tests draw in software.
+`stet prove` checks the proofs. `stet test` takes about seven minutes, since the page's tests draw in software.
+
+The two checks in slow/ stand apart from those. Each runs the whole world for twelve minutes, which takes about five for each inlet on four cores. Run them after any change to the tide, the currents or the blooms.
+
+    stet build slow/narrowing_pays.stet -o tmp/pays && tmp/pays
+    stet build slow/narrowing_never_hurts.stet -o tmp/hurts && tmp/hurts north 21.5 18 6
+
+The first tries six inlets in the middle of the mouth. The second takes `north`, `middle` or `south` and any widths up to 21.5 m, and checks that none holds over two points less than a wider one.
 
 The page uses Stet's look, icons, shortcuts and tooltips. It leaves out toasts, since the notice of a bloom has to last as long as the bloom does, by the world's clock. It leaves out dialog too, since one line of help for each tool is enough.
