@@ -1,4 +1,5 @@
 // A night in which the viewer draws an inlet at dusk, and touches nothing more.
+import io
 import shading { mix, vec2 }
 import ../site/src/bay/bay { ticks_per_second }
 import ../site/src/bay/shore { brush_radius }
@@ -71,7 +72,7 @@ fn Night.pass_span(edit self) {
 pub fn watch(edit nights: [Night], span: Int) {
   for edit night in nights { night.pass_span() }
   figures = nights.map(night => "{night.held().to_fixed(1)}% at {night.meters.to_fixed(1)} m")
-  Console.print("Minutes {span * 2} to {span * 2 + 2}: {figures.join(", ")}")
+  io.write_stdout("Minutes {span * 2} to {span * 2 + 2}: {figures.join(", ")}\n")
 }
 
 pub fn is_narrowing_harmless(nights: [Night]) -> Bool {
