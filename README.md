@@ -10,6 +10,21 @@ A moonlit bay, seen from above and drawn by WebGPU. Its 400,000 plankton drift w
 - **Reveal** shows the plankton that are dark: ready ones in blue, and resting ones in rose.
 - **New night** starts again. So does the page, if the browser takes its GPU away.
 
+## What narrowing gains
+
+In twelve minutes, the untouched bay loses about a third of its plankton. An inlet of 8 m or less keeps nearly all of them, and going narrower gains no more. These are the percentages of dusk's plankton in the bay, with the gap in the middle of the mouth and 4,000 plankton. A bay can pass 100 by catching some that began at sea.
+
+| Inlet | Minutes 0–2 | 2–4 | 4–6 | 6–8 | 8–10 | 10–12 |
+|-|-|-|-|-|-|-|
+| Untouched, 21.5 m | 89.5 | 79.8 | 72.7 | 67.6 | 65.4 | 68.5 |
+| 14 m | 95.2 | 97.9 | 97.2 | 94.3 | 92.5 | 94.9 |
+| 8 m | 96.8 | 98.7 | 99.8 | 100.6 | 100.3 | 100.1 |
+| 4 m | 98.7 | 98.8 | 99.7 | 99.1 | 98.9 | 99.3 |
+| 2 m | 99.2 | 99.0 | 99.4 | 99.1 | 99.2 | 99.3 |
+| Closed | 100 | 100 | 100 | 100 | 100 | 100 |
+
+In each span, an inlet of 8 m or less has to hold more than the untouched one, and no inlet may hold over two points less than a wider one in the same place. That's measured for these six, and isn't proved.
+
 ## The rules
 
 These are proved, of the same whole-number code that the GPU runs. The proofs trust Stet's model of a GPU.
