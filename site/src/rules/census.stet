@@ -56,6 +56,7 @@ pub fn Census.total(batches: [Census]) -> Census {
   claim result.ready == batches.sum(batch => batch.ready)
   claim result.flashing == batches.sum(batch => batch.flashing)
   claim result.resting == batches.sum(batch => batch.resting)
+  claim result.founders == batches.sum(batch => batch.founders)
   claim result.arrivals == batches.sum(batch => batch.arrivals)
   claim result.departures == batches.sum(batch => batch.departures)
 

@@ -18,7 +18,12 @@ pub data Spot { x: Easting, y: Southing }
 
 pub fn Spot.column(self) -> Int { @x / grains_per_cell }
 pub fn Spot.row(self) -> Int { @y / grains_per_cell }
-pub fn Spot.is_in_bay(self) -> Bool { @column() < inlet_column }
+
+pub fn Spot.is_in_bay(self) -> Bool {
+  claim result == (@x < inlet_column * grains_per_cell)
+
+  @column() < inlet_column
+}
 
 // Where a cell comes in a list of them all. Past an edge, it's the nearest cell inside.
 pub inline fn index_of(column: Int, row: Int) -> Int {

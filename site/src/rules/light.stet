@@ -34,6 +34,9 @@ pub fn Light.tick(self, is_startled: Bool) -> Light {
     result.phase == :resting and result.store == 0
   }
 
+  // Nothing else disturbs a ready plankter.
+  claim if @phase == :ready and not is_startled { result == self }
+
   match @phase {
     :ready => Light { phase: if is_startled { :flashing } else { :ready }, store: @store }
     :flashing => {
@@ -74,4 +77,17 @@ pub proof fn a_flash_burns_out(light: Light, startles: [Bool]) {
   claim after(light, startles).phase == (if is_over { Phase.resting } else { Phase.flashing })
 
   if startles.size > 1 { a_flash_burns_out(light.tick(startles[0]), startles[1..]) }
+}
+
+// From the moment that a flash ends, a plankter that's stirred in any way is dark for 600 ticks.
+// The figure is written out, so that a change to `rest_ticks` can't shorten this promise unseen.
+pub proof fn a_spent_plankter_rests_600_ticks(light: Light, is_startled: Bool, startles: [Bool]) {
+  spec spent = light.tick(is_startled)
+
+  require light.phase == :flashing and spent.phase != :flashing and startles.size <= 600
+
+  claim after(spent, startles).phase
+    == (if startles.size < 600 { Phase.resting } else { Phase.ready })
+
+  a_rest_is_never_cut_short(light.tick(is_startled), startles)
 }

@@ -17,23 +17,31 @@ pub type Plankter {
 }
 
 pub fn Plankter.new(nerve: Nerve, spot: Spot) -> Plankter {
+  claim result.light.phase == :ready and result.nerve == nerve
+  claim result.began_in_bay == spot.is_in_bay() and result.is_in_bay == spot.is_in_bay()
+  claim result.arrivals() == 0 and result.departures() == 0
+
   Plankter { light: Light(), nerve, began_in_bay: spot.is_in_bay(), is_in_bay: spot.is_in_bay() }
 }
 
 pub fn Plankter.arrivals(self) -> Int { @round_trips + Int(@is_in_bay and not @began_in_bay) }
 pub fn Plankter.departures(self) -> Int { @round_trips + Int(@began_in_bay and not @is_in_bay) }
 
+// It would take over four years of ticks to fill the counter.
+spec fn counts_each_crossing_once(before: Plankter, after: Plankter) -> Bool {
+  has_arrived = after.is_in_bay and not before.is_in_bay
+  has_departed = before.is_in_bay and not after.is_in_bay
+  before.round_trips == u32.max_value()
+    or (after.arrivals() == before.arrivals() + Int(has_arrived)
+      and after.departures() == before.departures() + Int(has_departed))
+}
+
 // Moves the plankter on by a tick, at the end of which it's at `spot` and feels the shear `felt`.
 pub fn Plankter.tick(edit self, spot: Spot, felt: i32) {
   claim @light == (old @light).tick(felt > @nerve)
   claim @is_in_bay == spot.is_in_bay()
   claim @nerve == old @nerve and @began_in_bay == old @began_in_bay
-
-  // Each crossing is counted once. It would take over four years of ticks to fill the counter.
-  claim if old @round_trips < u32.max_value() {
-    @arrivals() == old @arrivals() + Int(@is_in_bay and not old @is_in_bay)
-      and @departures() == old @departures() + Int(old @is_in_bay and not @is_in_bay)
-  }
+  claim counts_each_crossing_once(old self, self)
 
   @light = @light.tick(felt > @nerve)
   is_home_again = @is_in_bay != @began_in_bay and spot.is_in_bay() == @began_in_bay
@@ -50,6 +58,13 @@ pub fn tick_all(edit plankton: [Plankter], spots: [Spot], flows: [Flow]) {
   claim every k in 0..spots.size {
     plankton[k].light == before[k].light.tick(shear.at(flows, spots[k]) > before[k].nerve)
       and plankton[k].is_in_bay == spots[k].is_in_bay()
+  }
+
+  // Nobody's nerve or origin changes, and each crossing is counted once.
+  claim every k in 0..spots.size {
+    plankton[k].nerve == before[k].nerve
+      and plankton[k].began_in_bay == before[k].began_in_bay
+      and counts_each_crossing_once(before[k], plankton[k])
   }
 
   // Water that moves all together sets nobody off.

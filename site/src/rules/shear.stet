@@ -25,9 +25,24 @@ pub fn Neighbors.shear(self) -> i32 {
   2 * widening * widening + 2 * lengthening * lengthening + sliding * sliding
 }
 
+// Past an edge of the chart, the water is taken to move as it does at the edge.
+spec fn flow_in(flows: [Flow], column: Int, row: Int) -> Flow {
+  require flows.size == chart.cell_count
+
+  flows[min(max(row, 0), chart.rows - 1) * chart.columns + min(max(column, 0), chart.columns - 1)]
+}
+
 // `flows` has an item for each cell of the chart.
 pub fn at(flows: [Flow], spot: Spot) -> i32 {
   require flows.size == chart.cell_count
+
+  // Only the cells on a spot's four sides count, so calm water is dark however wild the rest is.
+  spec x = spot.x / chart.grains_per_cell
+  spec y = spot.y / chart.grains_per_cell
+  spec is_alike_across = flow_in(flows, x - 1, y) == flow_in(flows, x + 1, y)
+  spec is_alike_down = flow_in(flows, x, y - 1) == flow_in(flows, x, y + 1)
+  claim if is_alike_across and is_alike_down { result == 0 }
+  claim if is_alike_across != is_alike_down { result > 0 }
 
   (column, row) = (spot.column(), spot.row())
   neighbors = Neighbors {
