@@ -1,10 +1,11 @@
 import graphics { Grid }
 import shading { vec2 }
 import ../rules/census { Census }
+import ../rules/chart { far_away }
 import ../rules/light { Phase }
 import ./helpers { shore_with_gap }
 import ./shore { Ground, brush_radius }
-import ./swarm { far_away, place_of }
+import ./swarm { place_of }
 
 fn drift(edit bay: Bay, seconds: Int) {
   for _ in 0..seconds * ticks_per_second { bay.tick([]) }
@@ -156,4 +157,8 @@ test "the flood carries a bloom in through an inlet of 8 m" {
   while not bay.has_bloom() { pass_tide(edit bay, 1) }
   drift(edit bay, 28)
   expect census_of(bay).population() > 100
+}
+
+pub fn bay_in_a_bloom(population: Population) -> Bay {
+  Bay { ..Bay(Shore(), population), ticks: 120 * ticks_per_second }
 }

@@ -1,10 +1,11 @@
-// All of the plankton, which live on the GPU. This module only decides where each one drifts. What
-// it does there is up to the rules.
+// All of the plankton, which live on the GPU. This module only works out where the water is taking
+// each one. How far it gets, and what it does there, is up to the rules.
 import gpu
 import graphics { Grid }
 import shading { Vec2, mix, noise, random, smoothstep, vec2 }
 import ../rules/census { Census }
-import ../rules/chart { Spot, grains_per_cell }
+import ../rules/chart { Spot, far_away, grains_per_cell }
+import ../rules/drift { Target, nearest_spot }
 import ../rules/plankter { Nerve, Plankter }
 import ../rules/shear { speed_scale }
 import ./currents { velocity_at }
@@ -15,14 +16,8 @@ import ./water { Water }
 // The GPU counts plankton this many at a time.
 const batch_size = 512
 
-// Plankton that drift off the chart wait in its last corner until the sea brings them round again.
-pub const far_away = Spot {
-  x: chart.columns * grains_per_cell - 1,
-  y: chart.rows * grains_per_cell - 1,
-}
-
-// They come back in this strip of sea, up the coast from the inlet. It hugs the shore, since that's
-// all the water that a narrow inlet's flood can reach.
+// Plankton that have left the chart come back in this strip of sea, up the coast from the inlet. It
+// hugs the shore, since that's all the water that a narrow inlet's flood can reach.
 const homecoming_corner: Vec2 = vec2(300, 1)
 const homecoming_size: Vec2 = vec2(8, 3)
 
@@ -63,7 +58,9 @@ fn first_spot(k: Int, ground: Grid<Ground>) -> Spot {
     (column, row) = cell_at(at)
     shelter = smoothstep(10, -30, at.x - F32(chart.inlet_column))
     richness = mix(0.2, 1, shelter) * mix(0.55, 1, noise(at / 22))
-    if ground.at(column, row).height < -1 and luck(k, draw + 2) < richness { return spot_at(at) }
+    if ground.at(column, row).height < -1 and luck(k, draw + 2) < richness {
+      return nearest_spot(target_at(at))
+    }
   }
 
   far_away
@@ -71,14 +68,13 @@ fn first_spot(k: Int, ground: Grid<Ground>) -> Spot {
 
 pub inline fn place_of(spot: Spot) -> Vec2 { vec2(F32(spot.x), F32(spot.y)) / grains_per_cell }
 
-fn spot_at(at: Vec2) -> Spot {
-  if at.x >= world_size.x or at.y < 0 or at.y >= world_size.y { return far_away }
+fn target_at(at: Vec2) -> Target {
   grains = at * grains_per_cell
-  Spot {
-    x: i32(grains.x.round().to_int_clamped(0, far_away.x)),
-    y: i32(grains.y.round().to_int_clamped(0, far_away.y)),
-  }
+  Target { x: whole_grains(grains.x), y: whole_grains(grains.y) }
 }
+
+// The limits are well off the chart, and keep a shader's numbers to 32 bits.
+fn whole_grains(grains: F32) -> i32 { i32(grains.round().to_int_clamped(-2_000_000, 2_000_000)) }
 
 // `homecoming` is the share of those that are far away that come back in a second.
 pub fn Swarm.step(edit self, water: Water, homecoming: F32, tick: Int, seconds: F32) {
@@ -87,9 +83,9 @@ pub fn Swarm.step(edit self, water: Water, homecoming: F32, tick: Int, seconds: 
     chance = vec2(luck(k, draw), luck(k, draw +% 1))
     if spot != far_away {
       dart = (chance - 0.5) * darting_speed * seconds
-      spot = spot_at(drifted(place_of(spot), water, seconds) + dart)
+      spot = drift.moved(spot, target_at(drifted(place_of(spot), water, seconds) + dart))
     } else if luck(k, draw +% 2) < homecoming * seconds {
-      spot = spot_at(homecoming_corner + chance * homecoming_size)
+      spot = drift.moved(spot, target_at(homecoming_corner + chance * homecoming_size))
     }
   })
 

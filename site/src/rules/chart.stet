@@ -16,6 +16,9 @@ pub type Easting = i32 where 0 <= it < columns * grains_per_cell
 pub type Southing = i32 where 0 <= it < rows * grains_per_cell
 pub data Spot { x: Easting, y: Southing }
 
+// Plankton that drift off the chart wait in its last corner until the sea brings them round again.
+pub const far_away = Spot { x: columns * grains_per_cell - 1, y: rows * grains_per_cell - 1 }
+
 pub fn Spot.column(self) -> Int { @x / grains_per_cell }
 pub fn Spot.row(self) -> Int { @y / grains_per_cell }
 

@@ -3,8 +3,8 @@
 import graphics { Frame, RenderPass, Sampler, Texture }
 import shading { Camera2d, Rgb, Vec2, direction, rgb, smoothstep, sqrt, transparent }
 import ../bay/shapes { world_size }
-import ../bay/swarm { far_away, luck, place_of }
-import ../rules/chart { columns, rows }
+import ../bay/swarm { luck, place_of }
+import ../rules/chart { columns, far_away, rows }
 import ../rules/light { Light, full_store }
 import ../rules/shear
 import ../world { World }

@@ -1,0 +1,52 @@
+// These follow single plankton through the real bay, a tick at a time.
+import ./bay { Bay, bay_in_a_bloom, ticks_per_second }
+import ./shore { Shore }
+import ./water { Stirrer }
+
+fn spots_of(bay: Bay) -> List<Spot> { bay.swarm.spots.items().map(spot => spot) }
+
+fn oar_at(at: Vec2, velocity: Vec2) -> Stirrer { Stirrer { from: at, to: at, radius: 6, velocity } }
+
+test "plankton cross the inlet only by drifting with the water, and each crossing is counted" {
+  set_time_limit(3m)
+  var bay = bay_in_a_bloom(30_000), arrivals = 0, departures = 0, losses = 0, returns = 0
+  oars = [oar_at(vec2(288, 90), vec2(75, 0)), oar_at(vec2(288, 125), vec2(-75, 0))]
+  for _ in 0..3 * ticks_per_second {
+    before = spots_of(bay)
+    bay.tick(oars)
+    for k, spot in bay.swarm.spots.items() {
+      (from, to) = (place_of(before[k]), place_of(spot))
+      if before[k] == far_away {
+        expect spot == far_away or (300 <= to.x <= 308 and to.y <= 4)
+        returns += Int(spot != far_away)
+      } else if spot == far_away {
+        expect from.x > 288 and (from.x > 383 or from.y < 1 or from.y > 215)
+        losses += 1
+      } else {
+        // They also dart about a little, and on a bank they slide off the sand.
+        slack: F32 = if bay.shore.height_at(from) < -1 { 0.15 } else { 0.6 }
+        carried = velocity_at(bay.water.currents, (from + to) / 2) / 60
+        expect (to - from - carried).length() < slack
+      }
+
+      arrivals += Int(from.x >= 288 and to.x < 288)
+      departures += Int(from.x < 288 and to.x >= 288)
+    }
+  }
+
+  census = Census.total(bay.swarm.count_batches().items())
+  expect arrivals > 100 and departures > 100 and losses > 100 and returns > 10
+  expect (census.arrivals, census.departures) == (arrivals, departures)
+  expect census.population() == spots_of(bay).count(spot => place_of(spot).x < 288)
+}
+
+test "a census counts every plankter once, however many are left over for the last batch" {
+  population = each(1, 511, 512, 513, 1025)
+  var ground = Grid.filled(384, 216, Ground { height: 1, wild: 1 })
+  ground.update((x, _, edit cell) => {
+    if x < 250 { cell.height = -5 }
+  })
+
+  census = Census.total(Swarm(population, ground).count_batches().items())
+  expect (census.ready, census.founders) == (population, population)
+}
