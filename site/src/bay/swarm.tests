@@ -1,4 +1,5 @@
 // These follow single plankton through the real bay, a tick at a time.
+import ../rules/light { Phase }
 import ./bay { Bay, bay_in_a_bloom, ticks_per_second }
 import ./shore { Shore }
 import ./water { Stirrer }
@@ -38,6 +39,52 @@ test "plankton cross the inlet only by drifting with the water, and each crossin
   expect arrivals > 100 and departures > 100 and losses > 100 and returns > 10
   expect (census.arrivals, census.departures) == (arrivals, departures)
   expect census.population() == spots_of(bay).count(spot => place_of(spot).x < 288)
+}
+
+// A flash is 200 ticks, and a rest is ten seconds.
+fn phase_after_a_flash(ticks: Int) -> Phase {
+  if ticks < 200 {
+    :flashing
+  } else if ticks < 200 + 10 * ticks_per_second {
+    :resting
+  } else {
+    :ready
+  }
+}
+
+test "a plankter keeps its rest when it leaves the chart and comes back in a bloom" {
+  set_time_limit(10m)
+  var bay = bay_in_a_bloom(30_000), rested_far_away = 0, came_back_resting = 0
+  var flashed_at = List.filled(30_000, -1000)
+
+  // One oar sweeps plankton off the chart, and the other would set them off again as they return.
+  oars = [oar_at(vec2(330, 208), vec2(0, 60)), oar_at(vec2(310, 4), vec2(0, 40))]
+  for tick in 0..15 * ticks_per_second {
+    before = spots_of(bay)
+    bay.tick(oars)
+    for k, one in bay.swarm.plankton.items() {
+      if tick - flashed_at[k] > 800 and one.light.phase == :flashing { flashed_at[k] = tick }
+      expect one.light.phase == phase_after_a_flash(tick - flashed_at[k])
+
+      if before[k] != far_away { continue }
+      is_back = bay.swarm.spots.items()[k] != far_away
+      came_back_resting += Int(is_back and one.light.phase == :resting)
+      rested_far_away += Int(not is_back and tick - flashed_at[k] == 800)
+    }
+  }
+
+  expect came_back_resting > 10 and rested_far_away > 10
+}
+
+test "stirring the chart's last corner spends none of the plankton that are far away" {
+  var bay = Bay(Shore(), 1)
+  var swarm = Swarm(100, Grid.filled(1, 1, Ground { height: 1, wild: 1 }))
+  expect swarm.spots.items().all(spot => spot == far_away)
+  for _ in 0..10 { bay.tick([oar_at(vec2(378, 213), vec2(0, -75))]) }
+  expect shear.at(bay.water.flows.cells.items(), far_away) > 10_000
+
+  swarm.step(bay.water, 0, 1, 1.0 / 60.0)
+  expect swarm.plankton.items().count(one => one.light.phase == :ready) == 100
 }
 
 test "a census counts every plankter once, however many are left over for the last batch" {

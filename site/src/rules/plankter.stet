@@ -1,6 +1,6 @@
 // What happens to each plankter on a tick. Wherever the currents put it, these rules hold.
 import gpu
-import ./chart { Spot }
+import ./chart { Spot, far_away }
 import ./light { Light }
 import ./shear { Flow }
 
@@ -55,8 +55,10 @@ pub fn tick_all(edit plankton: [Plankter], spots: [Spot], flows: [Flow]) {
   spec before = old plankton
 
   // Each plankter answers to the shear at its own spot, and is counted on that side of the inlet.
+  // Nothing on the chart startles one that's far away, but its flash or its rest goes on there.
   claim every k in 0..spots.size {
-    plankton[k].light == before[k].light.tick(shear.at(flows, spots[k]) > before[k].nerve)
+    is_startled = spots[k] != far_away and shear.at(flows, spots[k]) > before[k].nerve
+    plankton[k].light == before[k].light.tick(is_startled)
       and plankton[k].is_in_bay == spots[k].is_in_bay()
   }
 
@@ -74,5 +76,7 @@ pub fn tick_all(edit plankton: [Plankter], spots: [Spot], flows: [Flow]) {
     }
   }
 
-  gpu.each(edit plankton, (k, edit one) => one.tick(spots[k], shear.at(flows, spots[k])))
+  gpu.each(edit plankton, (k, edit one) => {
+    one.tick(spots[k], if spots[k] == far_away { 0 } else { shear.at(flows, spots[k]) })
+  })
 }
