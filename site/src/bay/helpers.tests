@@ -4,10 +4,22 @@ import ./shore { Shore }
 pub const tick: F32 = 1.0 / 60.0
 
 // Two sandbars across the mouth, with a gap of this many cells between them.
-pub fn shore_with_gap(gap: F32) -> Shore {
+pub fn shore_with_gap(gap: F32, middle: F32 = 108) -> Shore {
   var barred = Shore()
   setback = gap / 2 + shore.brush_radius
-  barred.reshape(:heap, vec2(288, 50), vec2(288, 108 - setback))
-  barred.reshape(:heap, vec2(288, 166), vec2(288, 108 + setback))
+  barred.reshape(:heap, vec2(288, 50), vec2(288, middle - setback))
+  barred.reshape(:heap, vec2(288, 166), vec2(288, middle + setback))
   barred
+}
+
+// A sandbar across the mouth, which the spade has pared from both sides to this many cells.
+pub fn shore_with_wall(column: F32, thickness: F32, slant: F32 = 0) -> Shore {
+  var walled = Shore()
+  walled.reshape(:heap, vec2(column - slant, 38), vec2(column + slant, 178))
+  for side in [-1, 1] {
+    beside = column + F32(side) * (thickness / 2 + shore.brush_radius)
+    walled.reshape(:dig, vec2(beside - slant / 2, 73), vec2(beside + slant / 2, 143))
+  }
+
+  walled
 }

@@ -10,6 +10,13 @@ const stride = 2
 const first_column = chart.inlet_column - 64
 const last_column = chart.inlet_column + 36
 
+// Water gets over ground that's lower than this, and the walker's stride can miss a crack. So a walk
+// only shows that the inlet is closed if every cell on the way is this high.
+const watertight_height: F32 = 1
+
+// A crack counts as this many cells, which is less than a stride, and only if there's no real gap.
+const crack_width: F32 = 1
+
 pub data Gap { from: Vec2, to: Vec2 }
 
 fn Gap.width(self) -> F32 { (@to - @from).length() }
@@ -45,6 +52,7 @@ fn Walk.on_to(self, column: Int, row: Int, shore: Shore) -> Walk {
   (from, to) = (center_of(@column, @row), center_of(column, row))
   var next = Walk { ..self, column, row }
   if shore.height_at(to) < 0 {
+    if @waded.width == crack_width { next.waded = Inlet {} }
     next.waded.width += (to - from).length()
     return next
   }
@@ -52,6 +60,14 @@ fn Walk.on_to(self, column: Int, row: Int, shore: Shore) -> Walk {
   gap = Gap { from: @bank, to }
   widest = @waded.widest_gap?.width() else 0
   if shore.height_at(from) < 0 and gap.width() > widest { next.waded.widest_gap = gap }
+  if @waded.width == 0 and not is_watertight(shore, gap) {
+    next.waded = Inlet { width: crack_width, widest_gap: gap }
+  }
+
   next.bank = to
   next
+}
+
+fn is_watertight(shore: Shore, step: Gap) -> Bool {
+  min(shore.height_at((step.from + step.to) / 2), shore.height_at(step.to)) >= watertight_height
 }

@@ -19,3 +19,10 @@ test "a slanting bar closes the inlet, and two cuts through it are added up" {
   shore.reshape(:dig, vec2(260, 130), vec2(310, 130))
   expect Inlet.of(shore).width == 28
 }
+
+test "a crack that's too thin to wade is still an inlet, and the beacons mark it" {
+  inlet = Inlet.of(shore_with_gap(1, middle: 109.5))
+  gap = inlet.widest_gap else panic("it's open")
+  expect inlet.width == 1
+  expect (gap.from - vec2(288, 109.5)).length() < 4 and (gap.to - vec2(288, 109.5)).length() < 4
+}

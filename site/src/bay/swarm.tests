@@ -1,6 +1,8 @@
 // These follow single plankton through the real bay, a tick at a time.
 import ../rules/light { Phase }
 import ./bay { Bay, bay_in_a_bloom, ticks_per_second }
+import ./helpers { shore_with_gap, shore_with_wall }
+import ./inlet { Inlet }
 import ./shore { Shore }
 import ./water { Stirrer }
 
@@ -85,6 +87,53 @@ test "stirring the chart's last corner spends none of the plankton that are far 
 
   swarm.step(bay.water, 0, 1, 1.0 / 60.0)
   expect swarm.plankton.items().count(one => one.light.phase == :ready) == 100
+}
+
+// The bar is at `column` halfway down. Beyond its ends, the line keeps to the headlands.
+fn is_inside(at: Vec2, column: F32, slant: F32) -> Bool {
+  at.x < column + slant * (at.y.clamp(60, 156) - 108) / 70
+}
+
+// How many plankton get from one side of a sandbar to the other, while oars drive them at it from
+// both sides and along it, as hard as a hand can push.
+fn count_stirred_across(shore: Shore, column: F32, slant: F32) -> Int {
+  var bay = Bay(shore, 60_000)
+  for _ in 0..ticks_per_second { bay.tick([]) }
+
+  starts = spots_of(bay)
+  var has_crossed = List.filled(starts.size, false)
+  for tick in 0..4 * ticks_per_second {
+    bay.tick(List.filled_by(6, k => {
+      (row, heading) = (F32(79 + k * 15 - k / 5 * 12), if k % 2 == 0 { F32(1) } else { F32(-1) })
+      at = vec2(column + slant * (row - 108) / 70 + heading * F32(tick % 30 - 25), row)
+      oar_at(at, if tick % 120 < 90 { vec2(heading * 75, 0) } else { vec2(0, heading * 75) })
+    }))
+
+    for k, spot in bay.swarm.spots.items() {
+      // Those that began on top of the bar may slide off either side of it.
+      (start, now) = (place_of(starts[k]), place_of(spot))
+      if shore.height_at(start) > 0 { continue }
+      if is_inside(start, column, slant) != is_inside(now, column, slant) { has_crossed[k] = true }
+    }
+  }
+
+  has_crossed.count(crossed => crossed)
+}
+
+test "a closed sandbar holds the plankton in under hard stirring, even if it's thin or slanting" {
+  set_time_limit(5m)
+  walls: List<(F32, F32, F32)> = [(288, 14, 0), (288.5, 2.1, 0), (283, 6, -12)]
+  (column, thickness, slant) = each(walls)
+  shore = shore_with_wall(column, thickness, slant: slant)
+  expect Inlet.of(shore).width == 0
+  expect count_stirred_across(shore, column, slant) == 0
+}
+
+test "the same stirring gets plankton through a crack, which isn't called closed" {
+  set_time_limit(5m)
+  shore = shore_with_gap(1, middle: 109.5)
+  expect count_stirred_across(shore, 288, 0) > 10
+  expect Inlet.of(shore).width > 0
 }
 
 test "a census counts every plankter once, however many are left over for the last batch" {

@@ -1,6 +1,6 @@
 import shading { random }
 import ./currents { velocity_at }
-import ./helpers { shore_with_gap, tick }
+import ./helpers { shore_with_gap, shore_with_wall, tick }
 import ./inlet { Inlet }
 
 fn water_after(ticks: Int, shore: Shore, stirrers: [Stirrer]) -> Water {
@@ -24,6 +24,7 @@ test "a push drives the water ahead of it, and back along both sides" {
 }
 
 test "the flood runs in through the inlet, and not through the sand beside it" {
+  set_time_limit(2m)
   water = water_after(360, shore_with_gap(28), [])
   expect velocity_at(water.currents, vec2(288, 108)).x < -2
   expect velocity_at(water.currents, vec2(288, 80)) == Vec2.zero()
@@ -66,4 +67,46 @@ test "the water calms down after wild digging, heaping and stirring, even at the
   }
 
   expect is_slower_than(water, 100)
+}
+
+// Whether any chain of open sides leads from the sea to the middle of the bay.
+fn has_way_in(shore: Shore) -> Bool {
+  water = Water(shore)
+  var is_reached = List.filled(columns * rows, false), waiting: List<(Int, Int)> = [(370, 108)]
+  while waiting.pop() is some((x, y)) {
+    if x < 200 { return true }
+    if replace(edit is_reached[chart.index_of(x, y)], true) { continue }
+    if water.gaps.at(x + 1, y).x > 0 { waiting.push((x + 1, y)) }
+    if water.gaps.at(x, y + 1).y > 0 { waiting.push((x, y + 1)) }
+    if water.gaps.at(x, y).y > 0 { waiting.push((x, y - 1)) }
+    if water.gaps.at(x, y).x > 0 { waiting.push((x - 1, y)) }
+  }
+
+  false
+}
+
+test "an inlet isn't called closed while water can get between two sandbars" {
+  set_time_limit(3m)
+  middle = 108 + F32(each(0..4)) / 2
+  var widths = List<F32>()
+  for quarters in -12..12 {
+    shore = shore_with_gap(F32(quarters) / 4, middle: middle)
+    widths.push(Inlet.of(shore).width)
+    expect widths.last() != some(0) or not has_way_in(shore)
+  }
+
+  expect widths.first() == some(0) and widths.last() != some(0)
+}
+
+test "an inlet isn't called closed while water can get over a thin wall" {
+  set_time_limit(3m)
+  (column, slant) = (288 + F32(each(0..4)) / 2, F32(each(0, 9, -25)))
+  var widths = List<F32>()
+  for thickness in [0.2, 0.5, 1.0, 2.0, 3.0, 6.0] {
+    shore = shore_with_wall(column, F32(thickness), slant: slant)
+    widths.push(Inlet.of(shore).width)
+    expect widths.last() != some(0) or not has_way_in(shore)
+  }
+
+  expect widths.first() != some(0) and widths.last() == some(0)
 }
