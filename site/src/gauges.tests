@@ -29,6 +29,36 @@ test "the figures on the page add up while plankton flash, rest and cross the in
   expect tab.bounding_box(css(".bay")).width < tab.bounding_box(css(".sea")).width
 }
 
+// The first reading that's well above the one before it. The first to be spent are about 11,000,
+// but fresh flashes hide a third of those when they come back.
+fn first_surge(figures: [Int]) -> Int {
+  for k in 1..figures.size {
+    if figures[k] > figures[k - 1] + 4000 { return k }
+  }
+
+  panic("there's no surge in {figures}")
+}
+
+test "the plankton that a stroke spends are ready again ten seconds later, by the page's clock" {
+  set_time_limit(48m)
+  tab = open_bay()
+
+  // At this rate a frame is two ticks, so a page that ticked once a frame would take twice as long.
+  tab.set_frame_rate(30)
+  drag_along(tab, [(130.0, 100.0), (170.0, 100.0), (210.0, 100.0)])
+
+  // The figures change four times a second.
+  var ready = List<Int>(), resting = List<Int>()
+  for _ in 0..55 {
+    pass_time(tab, 250ms)
+    figures = numbers_in(tab, ".population li")
+    ready.push(figures[0])
+    resting.push(figures[2])
+  }
+
+  expect first_surge(ready) - first_surge(resting) == 40
+}
+
 test "the page says how wide the inlet is, or that it's closed, and a new night restores it" {
   set_time_limit(12m)
   tab = open_bay()

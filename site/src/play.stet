@@ -2,18 +2,14 @@
 import browser
 import gpu
 import graphics
-import ./bay/bay { ticks_per_second }
 import ./gauges
 import ./input
+import ./pace { Pace }
 import ./scene/scene
 import ./world { World }
 
 const population = 400_000
 const ticks_per_reading = 15
-const tick_ms = 1000.0 / F64(ticks_per_second)
-
-// A slow machine runs the world slowly, and doesn't fall ever further behind.
-const most_ticks_per_frame = 3.0
 
 pub var has_gpu: Bool? = none
 var nights = 1
@@ -41,14 +37,10 @@ task run_world {
   restart on @nights
 
   var world = World(population)
-
-  // Starting a quarter of a tick ahead keeps a frame that's slightly early from missing its tick.
-  var last_frame = await Window.next_frame(), ticks_due = 0.25
+  var pace = Pace(await Window.next_frame())
   loop {
     now = await Window.next_frame()
-    ticks_due = min(ticks_due + (now - last_frame) / tick_ms, most_ticks_per_frame + 0.25)
-    last_frame = now
-    ticks = ticks_due.to_int_clamped()
+    ticks = pace.ticks_for(now)
     if ticks == 0 { continue }
 
     input.pass_to(edit world)
@@ -56,8 +48,6 @@ task run_world {
       if world.bay.ticks % ticks_per_reading == 0 { gauges.read(world.bay) }
       world.tick()
     }
-
-    ticks_due -= F64(ticks)
 
     graphics.resize_to_display(canvas, most_pixels: 2_500_000)
     scene.draw(world, canvas, ticks)
