@@ -20,11 +20,12 @@ pub type Night { pub readonly meters: F64, world: World, readings: List<F64> = [
 const north_bank: F32 = 65
 const south_bank: F32 = 151
 
-// `share` is how much of the sand is north of the gap.
-pub table Place | share: F32 {
-  north         | 0
-  middle        | 0.5
-  south         | 1
+// `share` is how much of the sand, or of the digging, is north of the gap. `most_meters` is as wide
+// as the spade can make it.
+pub table Place | share: F32 | most_meters: F64 {
+  north         | 0          | 36.0
+  middle        | 0.5        | 50.0
+  south         | 1          | 36.0
 }
 
 // Leaves a gap of this width in the mouth.
@@ -39,6 +40,8 @@ pub fn Night.new(meters: F64, place: Place) -> Night {
     if place != :south {
       draw_sandbar(edit world, 180, north_tip + gap + brush_radius)
     }
+  } else if meters > untouched_meters {
+    dig_mouth(edit world, north_tip + brush_radius, north_tip + gap - brush_radius)
   }
 
   Night { meters, world }
@@ -49,6 +52,16 @@ fn draw_sandbar(edit world: World, from_row: F32, to_row: F32) {
   world.hold(:sand)
   for row in [from_row, to_row] { world.point(vec2(F32(chart.inlet_column), row), true) }
   world.stop_pointing()
+}
+
+// The strokes run side by side, from well inside the headlands out to the open sea.
+fn dig_mouth(edit world: World, from_row: F32, to_row: F32) {
+  world.hold(:spade)
+  for k in 0..=48 {
+    row = mix(from_row, to_row, F32(k) / 48)
+    for column in [220, 316] { world.point(vec2(F32(column), row), true) }
+    world.stop_pointing()
+  }
 }
 
 pub fn Night.is_closed(self) -> Bool { @world.bay.inlet.width == 0 }

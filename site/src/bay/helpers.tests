@@ -23,3 +23,14 @@ pub fn shore_with_wall(column: F32, thickness: F32, slant: F32 = 0) -> Shore {
 
   walled
 }
+
+// The headlands dug away, to leave a mouth of this many cells. The untouched one is 86.
+pub fn shore_with_mouth(width: F32) -> Shore {
+  var dug = Shore()
+  for k in 0..=48 {
+    row = 108 + (width / 2 - shore.brush_radius) * F32(k - 24) / 24
+    dug.reshape(:dig, vec2(220, row), vec2(316, row))
+  }
+
+  dug
+}

@@ -10,8 +10,8 @@ const stride = 2
 const first_column = chart.inlet_column - 64
 const last_column = chart.inlet_column + 36
 
-// Water gets over ground that's lower than this, and the walker's stride can miss a crack. So a walk
-// only shows that the inlet is closed if every cell on the way is this high.
+// Water gets over ground that's lower than this, and the walker's stride can miss a crack. So a
+// walk only shows that the inlet is closed if every cell on the way is this high.
 const watertight_height: F32 = 1
 
 // A crack counts as this many cells, which is less than a stride, and only if there's no real gap.

@@ -57,7 +57,8 @@ pub inline fn plot_of(column: Int, row: Int) -> Int {
 
 // The sea bed alone would let nearly the whole tide through a narrowed inlet, as a jet that flushes
 // out more plankton than a broad stream does. The limit falls steeply, so that even a short sandbar
-// saves more of them than its eddies lose.
+// saves more of them than its eddies lose. It needs no ceiling: once the mouth is dug past 27 m,
+// the sea bed holds the tide below it.
 fn top_speed_through(inlet: Inlet) -> F32 {
   max(natural_top_speed * (inlet.width / natural_width).powi(4), least_top_speed)
 }

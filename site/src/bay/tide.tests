@@ -1,4 +1,5 @@
-import ./helpers { shore_with_gap, tick }
+import shading { vec2 }
+import ./helpers { shore_with_gap, shore_with_mouth, tick }
 
 // How far the bay rises and falls in its second tide, as a share of how far the sea does.
 fn range_in_bay(shore: Shore) -> F32 {
@@ -20,6 +21,13 @@ test "the narrower the inlet, the less of the tide gets into the bay" {
   expect range_in_bay(shore_with_gap(-14)) < 0.01
 }
 
+test "the wider the mouth is dug, the more of the tide gets in, but never more than the sea has" {
+  set_time_limit(3m)
+  ranges = [86, 92, 100, 120, 160, 200].map(width => range_in_bay(shore_with_mouth(F32(width))))
+  expect every k in 1..ranges.size { ranges[k - 1] < ranges[k] < 1 }
+  expect 0.75 < ranges[0] < 0.85 and 0.9 < ranges[2]
+}
+
 test "each stage of the tide is named for what the sea is doing" {
   var tide = Tide(Shore())
   stages: List<(Stage, F32)> = [(:high, 0.2), (:ebb, 0), (:low, -0.2), (:flood, 0)]
@@ -27,4 +35,37 @@ test "each stage of the tide is named for what the sea is doing" {
     for _ in 0..900 { tide.step(tick) }
     expect tide.stage() == stage and (tide.sea_level() - level).abs() < 0.001
   }
+}
+
+// The fastest that the tide runs anywhere in its first ninety seconds, in plots a second.
+fn peak_speed(shore: Shore) -> F32 {
+  var tide = Tide(shore), peak: F32 = 0
+  for k in 0..5400 {
+    tide.step(tick)
+    if k % 30 != 0 { continue }
+    for plot in tide.plots {
+      if plot.wetness > 0 {
+        peak = max(peak, max(plot.east.abs(), plot.south.abs()) / plot.wetness)
+      }
+    }
+  }
+
+  peak
+}
+
+// A sandbar with a gap in it, so far inside the bay that it isn't taken for the inlet.
+fn with_neck(take shore: Shore, gap: F32) -> Shore {
+  shore.reshape(:heap, vec2(205, 14), vec2(205, 101 - gap / 2))
+  shore.reshape(:heap, vec2(205, 202), vec2(205, 115 + gap / 2))
+  shore
+}
+
+// The widest mouth's top speed is over 30, and the tide is nowhere near that.
+test "the sea bed bounds the tide's speed, however wide the mouth is dug" {
+  set_time_limit(3m)
+  width = F32(each(100, 120, 160, 200))
+  shore = shore_with_mouth(width)
+  expect Inlet.of(shore).width == width
+  expect 1.5 < peak_speed(shore) < 3
+  expect 1.5 < peak_speed(with_neck(shore, F32(each(24, 48)))) < 4
 }
