@@ -3,7 +3,7 @@ import shading { vec2 }
 import ../rules/census { Census }
 import ../rules/chart { far_away }
 import ../rules/light { Phase }
-import ./helpers { shore_with_gap }
+import ./helpers { shore_with_gap, shore_with_mouth }
 import ./shore { Ground, brush_radius }
 import ./swarm { place_of }
 
@@ -133,6 +133,14 @@ test "a narrow inlet keeps the ebb from flushing the plankton out" {
   set_time_limit(5m)
   (wide, narrow) = (percent_lost_on_the_ebb(Shore()), percent_lost_on_the_ebb(shore_with_gap(16)))
   expect wide > 8.0 and narrow < wide / 5.0
+}
+
+test "a mouth that's dug wider loses more on the ebb, but doesn't empty the bay" {
+  set_time_limit(10m)
+  untouched = percent_lost_on_the_ebb(Shore())
+  for width in [120, 200] {
+    expect untouched < percent_lost_on_the_ebb(shore_with_mouth(F32(width))) < 12.0
+  }
 }
 
 fn count_far_away(bay: Bay) -> Int { bay.swarm.spots.items().count(spot => spot == far_away) }

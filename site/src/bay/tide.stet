@@ -42,8 +42,13 @@ data Plot {
   south: F32 = 0,
 }
 
-pub type Tide { plots: List<Plot>, top_speed: F32 = 0, time: F64 = 0.0 }
-  where plots.size == plot_count
+// `sea_reach` is how many cells further in than usual the coast current comes.
+pub type Tide {
+  plots: List<Plot>,
+  top_speed: F32 = 0,
+  pub readonly sea_reach: F32 = 0,
+  time: F64 = 0.0,
+} where plots.size == plot_count
 
 pub fn Tide.new(shore: Shore) -> Tide {
   var tide = Tide { plots: List.filled(plot_count, Plot {}) }
@@ -63,9 +68,14 @@ fn top_speed_through(inlet: Inlet) -> F32 {
   max(natural_top_speed * (inlet.width / natural_width).powi(4), least_top_speed)
 }
 
+// Digging away the headlands lets the coast current in. Without that, the ebb through a very wide
+// mouth would be so gentle that it lost fewer plankton than a narrower one.
+fn sea_reach_through(inlet: Inlet) -> F32 { max(inlet.width - natural_width, 0) * 0.3 }
+
 // Call this whenever the shore has changed.
 pub fn Tide.survey(edit self, shore: Shore, inlet: Inlet) {
   @top_speed = top_speed_through(inlet)
+  @sea_reach = sea_reach_through(inlet)
   for edit plot in @plots { (plot.wetness, plot.openness) = (0, 0) }
 
   share = 1 / F32(plot_size * plot_size)

@@ -61,11 +61,13 @@ pub fn Water.survey(edit self, shore: Shore) {
 }
 
 pub fn Water.step(edit self, tide: Tide, stirrers: gpu.Buffer<Stirrer>, time: F32, seconds: F32) {
+  sea_column = F32(inlet_column) - tide.sea_reach
   @pushed.update((x, y, edit velocity) => {
     at = center_of(x, y)
     velocity = carried(@currents, x, y, seconds)
     velocity += (breeze(at, time) - velocity * drag) * seconds
-    velocity = velocity.mix(coast_current, saturate(pull_of_the_sea(at, velocity) * seconds))
+    velocity =
+      velocity.mix(coast_current, saturate(pull_of_the_sea(at, velocity, sea_column) * seconds))
     for stirrer in stirrers.items() {
       velocity = velocity.mix(stirrer.velocity, stirrer.grip(at) * firmest_grip)
     }
@@ -86,12 +88,12 @@ pub fn Stirrer.grip(self, at: Vec2) -> F32 {
 // How quickly water falls in with the coast current. Water that comes in over the chart's edge is
 // given the speed of the water there, so a stream would speed itself up without limit if the edge
 // didn't pull harder on a faster one.
-fn pull_of_the_sea(at: Vec2, velocity: Vec2) -> F32 {
-  if at.x < F32(inlet_column) { return 0 }
+fn pull_of_the_sea(at: Vec2, velocity: Vec2, sea_column: F32) -> F32 {
+  if at.x < sea_column { return 0 }
 
   // The current reaches right up to the mouth. Eddies that lingered there would hand plankton back
   // by chance, and that would count for more than a small change in the inlet's width.
-  offshore = smoothstep(2, 42, at.x - F32(inlet_column))
+  offshore = smoothstep(2, 42, at.x - sea_column)
   from_edge = min(world_size.x - at.x, min(at.y, world_size.y - at.y))
   offshore + smoothstep(12, 0, from_edge) * (2 + (velocity - coast_current).length() / 3)
 }

@@ -1,6 +1,6 @@
 import shading { random }
 import ./currents { velocity_at }
-import ./helpers { shore_with_gap, shore_with_wall, tick }
+import ./helpers { shore_with_gap, shore_with_mouth, shore_with_wall, tick }
 import ./inlet { Inlet }
 
 fn water_after(ticks: Int, shore: Shore, stirrers: [Stirrer]) -> Water {
@@ -38,6 +38,14 @@ test "the coast current runs close by the mouth" {
 
 fn is_slower_than(water: Water, speed: F32) -> Bool {
   water.currents.cells.items().all(velocity => velocity.length() < speed)
+}
+
+test "the coast current sweeps into a mouth that's dug wide, and doesn't run away there" {
+  set_time_limit(5m)
+  (untouched, dug) = (water_after(240, Shore(), []), water_after(240, shore_with_mouth(200), []))
+  expect velocity_at(untouched.currents, vec2(280, 108)).y.abs() < 1
+  expect velocity_at(dug.currents, vec2(280, 108)).y > 5
+  expect is_slower_than(water_after(16 * 60, shore_with_mouth(200), []), 25)
 }
 
 test "water that the flood draws in over the chart's edge doesn't run away" {
