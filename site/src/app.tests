@@ -93,6 +93,26 @@ test "a wake goes dark once it's spent, and Reveal shows it in rose" {
   expect untouched.red < 30 and untouched.blue > 55
 }
 
+test "fresh water shows as a thin blue filament between an oar's two dark eddies" {
+  set_time_limit(24m)
+  tab = open_bay()
+  tab.press("2")
+  drag_along(tab, List.filled_by(8, k => (180.0 + F64(k) * 5.6, 100.0)))
+  point_at(tab, 340, 150)
+  pass_time(tab, 3500ms)
+  look(tab)
+  expect color_at(tab, 240, 78).blue > 70 and color_at(tab, 240, 124).blue > 70
+
+  // Each of these lines runs down through one eddy, the filament and the other eddy. It has two
+  // colors for each cell, and the filament is between rows 106 and 110.
+  for x in [234.0, 238.0, 242.0, 246.0] {
+    line = List.filled_by(44, k => color_at(tab, x, 92.0 + F64(k) / 2.0))
+    expect 1 <= line.count(color => color.blue > 55) <= 8
+    brightest = line.max_by(color => color.blue) else panic("the line isn't empty")
+    expect line[28..36].has(brightest) and brightest.red < brightest.green < brightest.blue
+  }
+}
+
 test "on a phone the controls fit, and a tap lights the water under the finger" {
   set_time_limit(12m)
   tab = open_blank_tab()
