@@ -6,6 +6,8 @@ import ./input
 import ./play
 import ./toolbar { Toolbar }
 
+with play.Opening = play.AtDusk {}
+
 view Page() {
   <main class="dark" on.keydown={toolbar.press_key(event)}>
     <canvas

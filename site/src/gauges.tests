@@ -1,4 +1,5 @@
 import test_tabs { BrowserTab, css }
+import ./play { Opening }
 import ./tabs { drag_along, open_bay, pass_time }
 
 with test_tabs
@@ -85,4 +86,31 @@ test "the counting goes on after the browser takes the GPU away" {
   drag_along(tab, [(130.0, 100.0), (170.0, 100.0), (210.0, 100.0)])
   pass_time(tab, 300ms)
   expect numbers_in(tab, "li.flashing")[0] > 5000
+}
+
+type Later { seconds: Size }
+
+Later is Opening {
+  fn seconds_after_dusk(self) -> Size { @seconds }
+}
+
+const bloom_notice =
+  "A bloom is drifting down the coast. Even a narrow inlet will let some of it in."
+
+test "the notice of a bloom appears as the bloom begins" with Opening = Later { seconds: 117 } {
+  set_time_limit(12m)
+  tab = open_bay()
+  pass_time(tab, 800ms)
+  expect tab.is_visible("Tide rising · Inlet 21.5 m") and not tab.is_visible(bloom_notice)
+  pass_time(tab, 300ms)
+  expect tab.texts(css("header [role=status]")) == [bloom_notice]
+}
+
+test "the notice of a bloom stays until the bloom is over" with Opening = Later { seconds: 133 } {
+  set_time_limit(12m)
+  tab = open_bay()
+  pass_time(tab, 800ms)
+  expect tab.is_visible(bloom_notice)
+  pass_time(tab, 300ms)
+  expect not tab.is_visible(bloom_notice)
 }

@@ -11,6 +11,18 @@ import ./world { World }
 const population = 400_000
 const ticks_per_reading = 15
 
+// When a night begins. A test can begin later than dusk, since its GPU would take a quarter of an
+// hour to reach the first bloom.
+pub port Opening {
+  seconds_after_dusk() -> Size
+}
+
+pub data AtDusk {}
+
+pub AtDusk is Opening {
+  fn seconds_after_dusk(self) -> Size { 0 }
+}
+
 pub var has_gpu: Bool? = none
 var nights = 1
 var screen: HTMLCanvasElement? = none
@@ -36,7 +48,7 @@ task run_world {
   run while @has_gpu == true and @screen is some(canvas)
   restart on @nights
 
-  var world = World(population)
+  var world = World(population, seconds_after_dusk: Opening.seconds_after_dusk())
   var pace = Pace(await Window.next_frame())
   loop {
     now = await Window.next_frame()

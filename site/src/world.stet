@@ -18,7 +18,11 @@ pub type World {
   pub shows_dark_plankton: Bool = false,
 }
 
-pub fn World.new(population: Population) -> World { World { bay: Bay(Shore(), population) } }
+pub fn World.new(population: Population, seconds_after_dusk: Size = 0) -> World {
+  var bay = Bay(Shore(), population)
+  bay.pass_tide(seconds_after_dusk)
+  World { bay }
+}
 
 pub fn World.hold(edit self, tool: Tool) { @hand.tool = tool }
 

@@ -45,6 +45,14 @@ pub fn Bay.reshape(edit self, work: Earthwork, from: Vec2, to: Vec2) {
   @water.survey(@shore)
 }
 
+// Moves the clock and the tide on, and leaves the water and the plankton as they are.
+pub fn Bay.pass_tide(edit self, seconds: Int) {
+  for _ in 0..seconds * ticks_per_second {
+    @ticks += 1
+    @tide.step(tick_seconds)
+  }
+}
+
 pub fn Bay.tick(edit self, stirrers: [Stirrer]) {
   @ticks += 1
   @tide.step(tick_seconds)

@@ -70,13 +70,6 @@ test "a sandbar that's drawn across the mouth shuts the tide out" {
   expect bay.tide.sea_level() > 0.19 and bay.tide.bay_level().abs() < 0.001
 }
 
-fn pass_tide(edit bay: Bay, seconds: Int) {
-  for _ in 0..seconds * ticks_per_second {
-    bay.ticks += 1
-    bay.tide.step(tick_seconds)
-  }
-}
-
 // Each is a column for the sandbars, and how far the gap is from the north bank to the south one.
 const inlet_places: List<(F32, F32)> = [(288, 0), (288, 0.5), (288, 1), (270, 0.5), (300, 0.5)]
 
@@ -93,7 +86,7 @@ fn bay_with_inlet(gap: F32, place: (F32, F32)) -> Bay {
 fn ebb_per_width(take bay: Bay) -> F32 {
   var highest: F32 = 0, fall: F32 = 0
   for _ in 0..65 {
-    pass_tide(edit bay, 1)
+    bay.pass_tide(1)
     highest = max(highest, bay.tide.bay_level())
     fall = max(fall, highest - bay.tide.bay_level())
   }
@@ -114,9 +107,9 @@ test "wherever the inlet is narrowed, the ebb runs through it more slowly than i
 test "whatever the inlet, a bloom comes while the bay is filling" {
   set_time_limit(5m)
   var bay = bay_with_inlet(F32(each(86, 56, 32, 8)), each(inlet_places))
-  while not bay.has_bloom() { pass_tide(edit bay, 1) }
+  while not bay.has_bloom() { bay.pass_tide(1) }
   before = bay.tide.bay_level()
-  while bay.has_bloom() { pass_tide(edit bay, 1) }
+  while bay.has_bloom() { bay.pass_tide(1) }
   expect bay.tide.bay_level() > before
 }
 
@@ -162,11 +155,15 @@ test "the flood carries a bloom in through an inlet of 8 m" {
   // Plankton that find no water to begin in are all far away.
   bay.swarm = Swarm(1000, Grid.filled(1, 1, Ground { height: 1, wild: 1 }))
   expect count_far_away(bay) == 1000
-  while not bay.has_bloom() { pass_tide(edit bay, 1) }
+  while not bay.has_bloom() { bay.pass_tide(1) }
   drift(edit bay, 28)
   expect census_of(bay).population() > 100
 }
 
-pub fn bay_in_a_bloom(population: Population) -> Bay {
-  Bay { ..Bay(Shore(), population), ticks: 120 * ticks_per_second }
+test "a bloom comes on every other tide, and lasts sixteen seconds" {
+  bay = Bay(Shore(), 1)
+  blooming = List
+    .filled_by(400, second => second)
+    .filter(second => Bay { ..bay, ticks: second * ticks_per_second }.has_bloom())
+  expect blooming == [118, 238, 358].flat_map(first => List.filled_by(16, k => first + k))
 }

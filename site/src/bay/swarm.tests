@@ -1,6 +1,6 @@
 // These follow single plankton through the real bay, a tick at a time.
 import ../rules/light { Phase }
-import ./bay { Bay, bay_in_a_bloom, ticks_per_second }
+import ./bay { Bay, ticks_per_second }
 import ./helpers { shore_with_gap, shore_with_wall }
 import ./inlet { Inlet }
 import ./shore { Shore }
@@ -9,6 +9,12 @@ import ./water { Stirrer }
 fn spots_of(bay: Bay) -> List<Spot> { bay.swarm.spots.items().map(spot => spot) }
 
 fn oar_at(at: Vec2, velocity: Vec2) -> Stirrer { Stirrer { from: at, to: at, radius: 6, velocity } }
+
+fn bay_in_a_bloom(population: Population) -> Bay {
+  var bay = Bay(Shore(), population)
+  while not bay.has_bloom() { bay.pass_tide(1) }
+  bay
+}
 
 test "plankton cross the inlet only by drifting with the water, and each crossing is counted" {
   set_time_limit(3m)
