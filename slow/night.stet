@@ -24,8 +24,8 @@ const south_bank: F32 = 151
 // as the spade can make it.
 pub table Place | share: F32 | most_meters: F64 {
   north         | 0          | 36.0
-  middle        | 0.5        | 50.0
-  south         | 1          | 36.0
+  middle        | 0.5        | 42.0
+  south         | 1          | 32.0
 }
 
 // Leaves a gap of this width in the mouth.

@@ -24,7 +24,8 @@ pub fn shore_with_wall(column: F32, thickness: F32, slant: F32 = 0) -> Shore {
   walled
 }
 
-// The headlands dug away, to leave a mouth of this many cells. The untouched one is 86.
+// The headlands dug away, to leave a mouth of this many cells. The untouched one is 86, and at 200
+// the spade goes as far as it can.
 pub fn shore_with_mouth(width: F32) -> Shore {
   var dug = Shore()
   for k in 0..=48 {

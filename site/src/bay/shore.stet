@@ -17,6 +17,11 @@ pub const deepest: F32 = brush_reach - brush_radius
 const brush_top_left: Vec2 = vec2(14, 14)
 const brush_bottom_right: Vec2 = vec2(F32(chart.inlet_column) + 28, world_size.y - 14)
 
+// East of this column, the brush's northern limit slopes south. If all of the north headland could
+// be dug away, blooms would pour straight in, and the widest mouth would beat a narrower one.
+const headland_column: F32 = 190
+const headland_slope: F32 = 0.125
+
 // `wild` is the lowest that the ground has ever been here. Trees only grow where that's dry.
 pub data Ground { height: F32, wild: F32 }
 pub Ground is vector
@@ -86,4 +91,8 @@ pub fn Shore.reshape(edit self, work: Earthwork, from: Vec2, to: Vec2) {
 }
 
 // The nearest place to `at` where the brush can go.
-pub fn within_reach(at: Vec2) -> Vec2 { at.max(brush_top_left).min(brush_bottom_right) }
+pub fn within_reach(at: Vec2) -> Vec2 {
+  inside = at.max(brush_top_left).min(brush_bottom_right)
+  top = brush_top_left.y + (inside.x - headland_column) * headland_slope
+  vec2(inside.x, max(inside.y, top))
+}

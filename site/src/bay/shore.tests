@@ -27,3 +27,10 @@ test "no digging opens the bay to the north, west or south, and no sand fills th
   expect every x in 0..288 { shore.height_at(vec2(F32(x), 216)) > 0 }
   expect shore.height_at(vec2(330, 108)) < 0
 }
+
+test "the spade leaves the root of the north headland, which blooms have to come around" {
+  var shore = Shore()
+  for x in 0..400 by 4 { shore.reshape(:dig, vec2(F32(x), -50), vec2(400, -50)) }
+  expect every y in 0..18 { shore.height_at(vec2(290, F32(y))) > 0 }
+  expect shore.height_at(vec2(290, 22)) < 0 and shore.height_at(vec2(100, 8)) < 0
+}

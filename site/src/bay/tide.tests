@@ -60,12 +60,12 @@ fn with_neck(take shore: Shore, gap: F32) -> Shore {
   shore
 }
 
-// The widest mouth's top speed is over 30, and the tide is nowhere near that.
+// The widest mouth's top speed is over 20, and the tide is nowhere near that.
 test "the sea bed bounds the tide's speed, however wide the mouth is dug" {
   set_time_limit(3m)
-  width = F32(each(100, 120, 160, 200))
-  shore = shore_with_mouth(width)
-  expect Inlet.of(shore).width == width
+  (dug, width) = each((100, 100), (120, 120), (160, 160), (200, 186))
+  shore = shore_with_mouth(F32(dug))
+  expect Inlet.of(shore).width == F32(width)
   expect 1.5 < peak_speed(shore) < 3
   expect 1.5 < peak_speed(with_neck(shore, F32(each(24, 48)))) < 4
 }
