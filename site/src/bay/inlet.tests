@@ -1,5 +1,5 @@
 import shading { vec2 }
-import ./helpers { shore_with_gap }
+import ./helpers { shore_with_gap, shore_with_mouth }
 
 test "an inlet is measured between the tips of its sandbars" {
   inlet = Inlet.of(shore_with_gap(20))
@@ -25,4 +25,11 @@ test "a crack that's too thin to wade is still an inlet, and the beacons mark it
   gap = inlet.widest_gap else panic("it's open")
   expect inlet.width == 1
   expect (gap.from - vec2(288, 109.5)).length() < 4 and (gap.to - vec2(288, 109.5)).length() < 4
+}
+
+test "sand can close even the widest mouth that the spade can dig" {
+  var shore = shore_with_mouth(200)
+  column = F32(each(250, 271, 288))
+  shore.reshape(:heap, vec2(column, -50), vec2(column, 300))
+  expect Inlet.of(shore).width == 0
 }

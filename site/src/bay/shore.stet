@@ -73,7 +73,7 @@ pub type Earthwork = heap | dig
 
 // Heaps up a sandbar along a stroke, or digs a channel there.
 pub fn Shore.reshape(edit self, work: Earthwork, from: Vec2, to: Vec2) {
-  (start, end) = (within_reach(from), within_reach(to))
+  (start, end) = (within_reach(from, work), within_reach(to, work))
   (left, top) = cell_at(start.min(end) - brush_reach)
   (right, bottom) = cell_at(start.max(end) + brush_reach)
   for row in top..=bottom {
@@ -90,9 +90,11 @@ pub fn Shore.reshape(edit self, work: Earthwork, from: Vec2, to: Vec2) {
   }
 }
 
-// The nearest place to `at` where the brush can go.
-pub fn within_reach(at: Vec2) -> Vec2 {
-  inside = at.max(brush_top_left).min(brush_bottom_right)
-  top = brush_top_left.y + (inside.x - headland_column) * headland_slope
+// The nearest place to `at` where the brush can go. Sand goes a little further inland than the
+// spade, or a bar would always leave a crack against a bank that was dug to the limit.
+pub fn within_reach(at: Vec2, work: Earthwork) -> Vec2 {
+  overlap: F32 = if work == :heap { 3 } else { 0 }
+  inside = at.max(brush_top_left - overlap).min(brush_bottom_right + vec2(0, overlap))
+  top = brush_top_left.y - overlap + (inside.x - headland_column) * headland_slope
   vec2(inside.x, max(inside.y, top))
 }

@@ -3,7 +3,7 @@ import gpu
 import graphics { RenderPass }
 import shading { Rgb, Rgba, Vec2, noise, rgb, smoothstep, transparent, vec2 }
 import ../bay/shapes { distance_to_stroke, smooth_min }
-import ../bay/shore { brush_radius, within_reach }
+import ../bay/shore { Earthwork, brush_radius, within_reach }
 import ../visitors/hand { Hand, Tool, blade_half_length, fingertips }
 import ./figures { lit, outside_ellipse, paint, relative }
 import ./framing { Framing }
@@ -37,13 +37,13 @@ fn color(pose: Pose, at: Vec2, framing: Framing, glow: Rgb) -> Rgba {
   match pose.tool {
     :fingers => lit(trailing_hand(point, framing), glow) * presence
     :oar => lit(oar(point, framing), glow) * presence
-    :sand => rgb(0.5, 0.42, 0.26).opaque() * brush_ring(pose, at, framing)
-    :spade => rgb(0.14, 0.4, 0.5).opaque() * brush_ring(pose, at, framing)
+    :sand => rgb(0.5, 0.42, 0.26).opaque() * brush_ring(pose, :heap, at, framing)
+    :spade => rgb(0.14, 0.4, 0.5).opaque() * brush_ring(pose, :dig, at, framing)
   }
 }
 
-fn brush_ring(pose: Pose, at: Vec2, framing: Framing) -> F32 {
-  framing.cover(((at - within_reach(pose.at)).length() - brush_radius).abs() - 0.1)
+fn brush_ring(pose: Pose, work: Earthwork, at: Vec2, framing: Framing) -> F32 {
+  framing.cover(((at - within_reach(pose.at, work)).length() - brush_radius).abs() - 0.1)
 }
 
 // The wrist leads and fades into the dark, and the fingers trail behind it.
