@@ -23,7 +23,7 @@ const south_bank: F32 = 151
 // `share` is how much of the sand, or of the digging, is north of the gap. `most_meters` is as wide
 // as the spade can make it.
 pub table Place | share: F32 | most_meters: F64 {
-  north         | 0          | 36.0
+  north         | 0          | 32.0
   middle        | 0.5        | 42.0
   south         | 1          | 32.0
 }

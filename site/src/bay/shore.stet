@@ -17,8 +17,8 @@ pub const deepest: F32 = brush_reach - brush_radius
 const brush_top_left: Vec2 = vec2(14, 14)
 const brush_bottom_right: Vec2 = vec2(F32(chart.inlet_column) + 28, world_size.y - 14)
 
-// East of this column, the brush's northern limit slopes south. If all of the north headland could
-// be dug away, blooms would pour straight in, and the widest mouth would beat a narrower one.
+// East of this column, the brush's northern and southern limits close in. If all of a headland
+// could be dug away, the widest mouth would hold more plankton than a narrower one.
 const headland_column: F32 = 190
 const headland_slope: F32 = 0.125
 
@@ -94,7 +94,7 @@ pub fn Shore.reshape(edit self, work: Earthwork, from: Vec2, to: Vec2) {
 // spade, or a bar would always leave a crack against a bank that was dug to the limit.
 pub fn within_reach(at: Vec2, work: Earthwork) -> Vec2 {
   overlap: F32 = if work == :heap { 3 } else { 0 }
-  inside = at.max(brush_top_left - overlap).min(brush_bottom_right + vec2(0, overlap))
-  top = brush_top_left.y - overlap + (inside.x - headland_column) * headland_slope
-  vec2(inside.x, max(inside.y, top))
+  x = at.x.clamp(brush_top_left.x - overlap, brush_bottom_right.x)
+  inset = max(x - headland_column, 0) * headland_slope - overlap
+  vec2(x, min(max(at.y, brush_top_left.y + inset), brush_bottom_right.y - inset))
 }

@@ -28,9 +28,14 @@ test "no digging opens the bay to the north, west or south, and no sand fills th
   expect shore.height_at(vec2(330, 108)) < 0
 }
 
-test "the spade leaves the root of the north headland, which blooms have to come around" {
+test "the spade leaves the roots of both headlands" {
   var shore = Shore()
-  for x in 0..400 by 4 { shore.reshape(:dig, vec2(F32(x), -50), vec2(400, -50)) }
+  for x in 0..400 by 4 {
+    for y in [-50, 300] { shore.reshape(:dig, vec2(F32(x), F32(y)), vec2(400, F32(y))) }
+  }
+
   expect every y in 0..18 { shore.height_at(vec2(290, F32(y))) > 0 }
-  expect shore.height_at(vec2(290, 22)) < 0 and shore.height_at(vec2(100, 8)) < 0
+  expect every y in 198..216 { shore.height_at(vec2(290, F32(y))) > 0 }
+  expect [22, 194].all(y => shore.height_at(vec2(290, F32(y))) < 0)
+  expect [8, 207].all(y => shore.height_at(vec2(100, F32(y))) < 0)
 }
