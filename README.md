@@ -25,29 +25,51 @@ In twelve minutes, the untouched bay loses about a third of its plankton. An inl
 
 In each span, an inlet of 8 m or less has to hold more than the untouched one, and no inlet may hold over two points less than a wider one in the same place. That's measured for these six, and isn't proved.
 
+Digging the mouth wider loses more, since it lets the coast current in. The two-point rule is measured for these dug mouths too, each a straight cut through the headlands. Other widths and shapes aren't measured, and chance moves a figure by a point or so, so two nearly equal widths could still break it.
+
+| Dug mouth | Minutes 0–2 | 2–4 | 4–6 | 6–8 | 8–10 | 10–12 |
+|-|-|-|-|-|-|-|
+| Middle, 24 m | 88.0 | 74.9 | 65.3 | 59.7 | 56.1 | 57.4 |
+| Middle, 30 m | 86.5 | 72.2 | 61.6 | 53.1 | 48.9 | 54.0 |
+| Middle, 36 m | 84.7 | 67.3 | 55.5 | 49.9 | 46.4 | 48.1 |
+| Middle, 42 m | 82.6 | 62.6 | 48.6 | 44.4 | 42.4 | 43.6 |
+| From the north bank, 26 m | 87.4 | 74.6 | 65.9 | 61.9 | 56.1 | 58.2 |
+| From the north bank, 32 m | 86.9 | 69.7 | 58.3 | 50.5 | 48.4 | 51.8 |
+| From the south bank, 26 m | 87.7 | 73.6 | 62.1 | 57.1 | 55.4 | 55.7 |
+| From the south bank, 32 m | 86.0 | 71.0 | 58.4 | 50.3 | 46.8 | 51.0 |
+
 ## The rules
 
 These are proved, of the same whole-number code that the GPU runs. The proofs trust Stet's model of a GPU.
 
-- **The plankton add up.** In every census, those that are ready, flashing and resting in the bay equal those that were there at dusk, plus arrivals through the inlet, minus departures. Each figure is the true count of the plankton that the census was given. Each crossing is counted once, until one plankter has made four billion round trips.
-- **Water that moves all together triggers no flash.** If every cell has the same flow, nobody starts to flash, however fast it goes. A flash starts exactly when a ready plankter feels more shear than it can bear. There's no shear where the cells around it all move alike, and there's some between two streams that don't.
-- **A rest is never cut short.** However a plankter is stirred, its flash runs until its store is empty. It then stays dark for all 600 ticks of its rest, and is ready at the end of them.
+- **The plankton add up.** In every census, those that are ready, flashing and resting in the bay equal those that were there at dusk, plus arrivals through the inlet, minus departures. Each figure is the true count of the plankton that the census was given. A new plankter is ready, and has made no crossing. The GPU's loop never changes its nerve or where it began, and counts each crossing once, until one plankter has made four billion round trips.
+  - Splitting the plankton into batches to be counted, and showing the figures, are only tested.
+- **Water that moves all together triggers no flash.** If every cell has the same flow, nobody starts to flash, however fast it goes. A flash starts exactly when a ready plankter on the chart feels more shear than it can bear. There's no shear where the cells on its four sides move alike, and there's some between two streams that don't.
+  - Rounding the currents to whole numbers is only tested. So is how much shear there is, and that water which turns like a wheel has none.
+- **A rest is never cut short.** However a plankter is stirred, its flash runs until its store is empty. It then stays dark for all 600 ticks of its rest, and is ready at the end of them. The GPU's loop moves each plankter's light on by just one tick, on the chart or off it.
+  - It's only tested that the bay runs that loop once a tick, that a plankter which comes back in a bloom is the same one, and that 600 ticks take ten seconds on the page. Below 20 frames a second, they take longer.
+- **Plankton enter and leave the bay only by drifting.** A move that begins or ends in the bay is at most a meter east or west, and a meter north or south. So is any other, except that a plankter can leave the chart, or come back, at the edge of the open sea. Within those limits, one that's on the chart goes exactly where the currents send it.
+  - It's only tested that every move goes through this rule, and that the currents send a plankter along with the water. Those are worked out in floats.
 
 These are only tested.
 
-- What feeds those rules: rounding the currents to whole numbers, and splitting the plankton into batches to be counted.
+- That a closed sandbar holds the plankton in under hard stirring, even if it's thin or slanting, and that the page doesn't say "Inlet closed" while water can get through.
 - That a narrower inlet lets in less of the tide, at a gentler speed, and loses fewer plankton on the ebb. What that gains over a night is left to the slow checks.
-- That the water goes around the land and stays stable, and that water which turns like a wheel has no shear.
-- The blooms, the inlet's width, and how the boat and the animals move.
+- That a mouth which is dug wider loses more on the ebb than the untouched one, and that its tide stays bounded. The tide's top speed has no ceiling, and needs none, since the sea bed holds a wide mouth's tide well below it.
+- That the water goes around the land and stays stable.
+- That an oar's eddies go dark and wind in a thin blue filament, both in the water and in the picture. That's for one stroke.
+- The blooms and their notice, the inlet's width, and how the boat and the animals move.
 - The figures on the page, and the picture. Tests look in it for the water, sand, trees, wakes, hand, oar, boat, animals, beacons and fireflies.
 
-The moon's reflection, the shape of the filaments and the notice of a bloom have only been looked at. The page has only run on a software GPU, so its frame rate on a real one hasn't been measured.
+The moon's reflection has only been looked at. The page has only run on a software GPU, so its frame rate on a real one hasn't been measured.
 
 ## Where the brief was silent
 
 - "Fresh water" means water whose plankton are ready.
-- Plankton are never born and never die. Those that drift out of the picture wait at sea until they're brought back.
+- Plankton are never born and never die. Those that drift out of the picture wait at sea until they're brought back. They go on resting there, and nothing sets them off.
 - The census counts everything west of a fixed line between the headlands, wherever you put your sandbars. The beacons mark the widest gap on the narrowest crossing near that line.
+- An inlet is only closed if the sand stands clear of the water all the way across. A crack or a very thin wall counts as 0.3 m.
+- The spade leaves the roots of the headlands, so the mouth can't be dug wider than 43.5 m. Without them, the widest mouth would hold more than a narrower one.
 - Plankton slide off a sandbar. Those under a great heap of sand may stay buried, and still count.
 
 ## The code
@@ -56,19 +78,19 @@ It's all in site/src. Start with world.stet.
 
 | | |
 |-|-|
-| rules/ | The proved rules: a store of light, shear, a plankter's tick and the census |
+| rules/ | The proved rules: a store of light, shear, a plankter's move and its tick, and the census |
 | bay/ | The simulation: the shore and the tide on the CPU, and the water and the plankton on the GPU |
 | visitors/ | Whatever stirs the water |
 | scene/ | The shaders. There are no images or meshes |
-| app, play, input, toolbar, gauges | The page |
+| app, play, pace, input, toolbar, gauges | The page |
 
-`stet prove` checks the proofs. `stet test` takes about seven minutes, since the page's tests draw in software.
+`stet prove` checks the proofs. `stet test` takes about twelve minutes, since the page's tests draw in software.
 
-The two checks in slow/ stand apart from those. Each runs the whole world for twelve minutes, which takes about five for each inlet on four cores. Run them after any change to the tide, the currents or the blooms.
+The two checks in slow/ stand apart from those. Each runs the whole world for twelve minutes, which takes about five for each inlet on four cores. Run them after any change to the tide, the currents, the blooms or the spade's reach.
 
     stet build slow/narrowing_pays.stet -o tmp/pays && tmp/pays
-    stet build slow/narrowing_never_hurts.stet -o tmp/hurts && tmp/hurts north 21.5 18 6
+    stet build slow/narrowing_never_hurts.stet -o tmp/hurts && tmp/hurts north 32 21.5 6
 
-The first tries six inlets in the middle of the mouth. The second takes `north`, `middle` or `south` and any widths up to 21.5 m, and checks that none holds over two points less than a wider one.
+The first tries six inlets in the middle of the mouth. The second takes `north`, `middle` or `south` and any widths, and checks that none holds over two points less than a wider one. Widths over 21.5 m are dug, up to 42 m in the middle or 32 m from a bank.
 
 The page uses Stet's look, icons, shortcuts and tooltips. It leaves out toasts, since the notice of a bloom has to last as long as the bloom does, by the world's clock. It leaves out dialog too, since one line of help for each tool is enough.
