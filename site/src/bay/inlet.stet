@@ -14,7 +14,7 @@ const last_column = chart.inlet_column + 36
 // walk only shows that the inlet is closed if every cell on the way is this high.
 const watertight_height: F32 = 1
 
-// A crack counts as this many cells, which is less than a stride, and only if there's no real gap.
+// Any cracks count as this many cells in all, which is less than a stride.
 const crack_width: F32 = 1
 
 pub data Gap { from: Vec2, to: Vec2 }
@@ -29,8 +29,13 @@ data Walk { column: Int, row: Int, bank: Vec2, waded: Inlet = Inlet {} }
 
 fn is_drier(a: Walk, b: Walk) -> Bool { a.waded.width < b.waded.width }
 
-// This is Dijkstra's search.
 pub fn Inlet.of(shore: Shore) -> Inlet {
+  inlet = driest_crossing(shore)
+  if inlet.width > 0 { inlet } else { driest_crossing(shore, minds_cracks: true) }
+}
+
+// This is Dijkstra's search.
+fn driest_crossing(shore: Shore, minds_cracks: Bool = false) -> Inlet {
   var walks = Heap<Walk>(), is_reached = List.filled(chart.cell_count, false)
   walks.push(Walk { column: first_column, row: 0, bank: center_of(first_column, 0) }, is_drier)
   loop {
@@ -42,17 +47,16 @@ pub fn Inlet.of(shore: Shore) -> Inlet {
     for row in max(walk.row - stride, 0)..=walk.row + stride by stride {
       for column in west..=east by stride {
         if is_reached[chart.index_of(column, row)] { continue }
-        walks.push(walk.on_to(column, row, shore), is_drier)
+        walks.push(walk.on_to(column, row, shore, minds_cracks), is_drier)
       }
     }
   }
 }
 
-fn Walk.on_to(self, column: Int, row: Int, shore: Shore) -> Walk {
+fn Walk.on_to(self, column: Int, row: Int, shore: Shore, minds_cracks: Bool) -> Walk {
   (from, to) = (center_of(@column, @row), center_of(column, row))
   var next = Walk { ..self, column, row }
   if shore.height_at(to) < 0 {
-    if @waded.width == crack_width { next.waded = Inlet {} }
     next.waded.width += (to - from).length()
     return next
   }
@@ -60,7 +64,7 @@ fn Walk.on_to(self, column: Int, row: Int, shore: Shore) -> Walk {
   gap = Gap { from: @bank, to }
   widest = @waded.widest_gap?.width() else 0
   if shore.height_at(from) < 0 and gap.width() > widest { next.waded.widest_gap = gap }
-  if @waded.width == 0 and not is_watertight(shore, gap) {
+  if minds_cracks and @waded.width == 0 and not is_watertight(shore, gap) {
     next.waded = Inlet { width: crack_width, widest_gap: gap }
   }
 
