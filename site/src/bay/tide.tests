@@ -1,5 +1,5 @@
 import shading { vec2 }
-import ./helpers { shore_with_gap, shore_with_mouth, tick }
+import ./helpers { shore_with_gap, shore_with_mouth, shore_with_wall, tick }
 
 // How far the bay rises and falls in its second tide, as a share of how far the sea does.
 fn range_in_bay(shore: Shore) -> F32 {
@@ -19,6 +19,15 @@ test "the narrower the inlet, the less of the tide gets into the bay" {
   expect 0.1 < range_in_bay(shore_with_gap(28)) < 0.2
   expect 0.03 < range_in_bay(shore_with_gap(16)) < 0.1
   expect range_in_bay(shore_with_gap(-14)) < 0.01
+}
+
+test "a wall that's pared thin keeps the tide out, and a gap in it lets in only its own share" {
+  var shore = shore_with_wall(288.5, 2.1)
+  expect Inlet.of(shore).width == 0
+  expect range_in_bay(shore) == 0
+
+  shore.reshape(:dig, vec2(270, 108), vec2(300, 108))
+  expect 0.03 < range_in_bay(shore) < 0.1
 }
 
 test "the wider the mouth is dug, the more of the tide gets in, but never more than the sea has" {
