@@ -1,5 +1,7 @@
-import shading { vec2 }
+import shading { Vec2, vec2 }
 import ./helpers { shore_with_gap, shore_with_mouth, shore_with_wall, tick }
+import ./shapes { center_of }
+import ./shore { brush_radius }
 
 // How far the bay rises and falls in its second tide, as a share of how far the sea does.
 fn range_in_bay(shore: Shore) -> F32 {
@@ -80,4 +82,63 @@ test "the sea bed bounds the tide's speed, however wide the mouth is dug" {
   expect Inlet.of(shore).width == F32(width)
   expect 1.5 < peak_speed(shore) < 3
   expect 1.5 < peak_speed(with_neck(shore, F32(each(24, 48)))) < 4
+}
+
+// A sandbar from bank to bank, pared from both sides. Its measures are in quarters of a cell.
+data Wall {
+  north_end: Int where 960 <= it <= 1160,
+  south_end: Int where 960 <= it <= 1160,
+  thickness: Int where 4 <= it <= 56,
+}
+
+fn Wall.at(self, row: F32) -> Vec2 {
+  vec2(F32(@north_end) + F32(@south_end - @north_end) * row / 216, row * 4) / 4
+}
+
+fn Wall.shore(self) -> Shore {
+  var shore = Shore()
+  shore.reshape(:heap, @at(28), @at(188))
+  for side in [-1, 1] {
+    beside = vec2(F32(side) * (F32(@thickness) / 8 + brush_radius), 0)
+    shore.reshape(:dig, @at(60) + beside, @at(156) + beside)
+  }
+
+  shore
+}
+
+// Which cells a swimmer could get to from the open sea.
+fn open_to_the_sea(shore: Shore) -> List<Bool> {
+  var is_reached = List.filled(chart.cell_count, false), waiting: List<(Int, Int)> = [(370, 108)]
+  while waiting.pop() is some((x, y)) {
+    if shore.height_at(center_of(x, y)) >= 0 { continue }
+    if replace(edit is_reached[chart.index_of(x, y)], true) { continue }
+    waiting.extend([(x - 1, y), (x + 1, y), (x, y - 1), (x, y + 1)])
+  }
+
+  is_reached
+}
+
+// How fast each cell's water is rising, twelve seconds into the first flood.
+fn rises_in_the_flood(shore: Shore) -> List<F32> {
+  var tide = Tide(shore)
+  for _ in 0..720 { tide.step(tick) }
+  rises = tide.rises()
+  List.filled_by(chart.cell_count, k => rises[plot_of(k % chart.columns, k / chart.columns)])
+}
+
+test "no tide reaches water that's cut off from the sea" (wall: Wall) {
+  set_time_limit(3m)
+  shore = wall.shore()
+  (is_open, rises) = (open_to_the_sea(shore), rises_in_the_flood(shore))
+  expect every k, ground in shore.cells { ground.height >= 0 or is_open[k] or rises[k] == 0 }
+}
+
+data Cut { row: Int where 90 <= it <= 126, slant: Int where -15 <= it <= 15 }
+
+test "the tide gets through a channel that's dug across any wall" (wall: Wall, cut: Cut) {
+  set_time_limit(3m)
+  var shore = wall.shore()
+  (middle, half) = (wall.at(F32(cut.row)), vec2(20, F32(cut.slant)))
+  shore.reshape(:dig, middle - half, middle + half)
+  expect rises_in_the_flood(shore)[chart.index_of(140, 108)] > 0.0002
 }
