@@ -58,8 +58,8 @@ fn peak_speed(shore: Shore) -> F32 {
     tide.step(tick)
     if k % 30 != 0 { continue }
     for plot in tide.plots {
-      if plot.wetness > 0 {
-        peak = max(peak, max(plot.east.abs(), plot.south.abs()) / plot.wetness)
+      if plot.bed.wetness > 0 {
+        peak = max(peak, max(plot.east.abs(), plot.south.abs()) / plot.bed.wetness)
       }
     }
   }
