@@ -70,6 +70,24 @@ test "a sandbar that's drawn across the mouth shuts the tide out" {
   expect bay.tide.sea_level() > 0.19 and bay.tide.bay_level().abs() < 0.001
 }
 
+test "a sandbar that's drawn slowly across the ebb leaves no spring in its side" {
+  set_time_limit(3m)
+  var bay = Bay(Shore(), 1)
+  bay.pass_tide(35)
+  (from, to) = (vec2(280, 50), vec2(292, 170))
+  for k in 0..90 {
+    bay.reshape(:heap, from.mix(to, F32(k) / 90), from.mix(to, F32(k + 1) / 90))
+    bay.tide.step(tick_seconds)
+  }
+
+  bay.pass_tide(30)
+  drift(edit bay, 1)
+  expect bay.inlet.width == 0
+  expect every row in 70..145 {
+    every column in 268..288 { bay.water.currents.at(column, row).length() < 1 }
+  }
+}
+
 // Each is a column for the sandbars, and how far the gap is from the north bank to the south one.
 const inlet_places: List<(F32, F32)> = [(288, 0), (288, 0.5), (288, 1), (270, 0.5), (300, 0.5)]
 
