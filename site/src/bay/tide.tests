@@ -1,7 +1,7 @@
 import shading { Vec2, vec2 }
 import ./helpers { shore_with_gap, shore_with_mouth, shore_with_wall, tick }
 import ./shapes { center_of }
-import ./shore { brush_radius }
+import ./shore { Earthwork, brush_radius }
 
 // How far the bay rises and falls in its second tide, as a share of how far the sea does.
 fn range_in_bay(shore: Shore) -> F32 {
@@ -141,4 +141,26 @@ test "the tide gets through a channel that's dug across any wall" (wall: Wall, c
   (middle, half) = (wall.at(F32(cut.row)), vec2(20, F32(cut.slant)))
   shore.reshape(:dig, middle - half, middle + half)
   expect rises_in_the_flood(shore)[chart.index_of(140, 108)] > 0.0002
+}
+
+// A drag of the brush to a place in or near the mouth.
+data Drag { work: Earthwork, x: Int where 220 <= it <= 320, y: Int where 50 <= it <= 170 }
+type Drags = List<Drag> where it.size <= 12
+
+// The water pours out of a cell, or drains into it, at the rate that `rises` gives.
+test "however the shore is reshaped as the tide runs, each rise is real" (drags: Drags) {
+  set_time_limit(3m)
+  var shore = Shore(), tide = Tide(shore), brush = vec2(288, 108)
+  for _ in 0..300 { tide.step(tick) }
+  for drag in drags {
+    to = vec2(F32(drag.x), F32(drag.y))
+    shore.reshape(drag.work, replace(edit brush, to), to)
+    tide.survey(shore, Inlet.of(shore))
+    levels = tide.plots.map(plot => plot.level)
+    tide.step(tick)
+    for k, rise in tide.rises() {
+      if k % plot_columns >= first_sea_column { continue }
+      expect (tide.plots[k].level - levels[k] - rise * tick).abs() < 0.000001
+    }
+  }
 }
