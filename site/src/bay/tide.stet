@@ -109,8 +109,9 @@ fn Tide.fill_plots(edit self, seconds: F32) {
     edit plot = @plots[k]
     if k % plot_columns >= first_sea_column {
       plot.level = sea_level
-    } else if plot.bed.wetness > 0 {
-      plot.rise = (from_west + from_north - plot.east - plot.south) / plot.bed.wetness
+    } else {
+      gain = from_west + from_north - plot.east - plot.south
+      plot.rise = if plot.bed.wetness > 0 { gain / plot.bed.wetness } else { 0 }
       plot.level += plot.rise * seconds
     }
   }
