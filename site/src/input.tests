@@ -35,3 +35,38 @@ test "a sandbar that's drawn just before a new night isn't in it" {
   tab.click("New night")
   expect not is_inlet_closed(tab)
 }
+
+type Step = stroke | change_tool | new_night
+
+test "steps that fall between two frames take effect in the order that they were made" {
+  set_time_limit(24m)
+  tab = open_bay()
+  begins_with_sand = each(false, true)
+  for first in Step.all {
+    for second in Step.all.filter(step => step != first) {
+      tab.click(if begins_with_sand { "Sand" } else { "Hand" })
+      tab.click("New night")
+      pass_time(tab, 50ms)
+
+      var holds_sand = begins_with_sand, has_bar = false
+      for step in Step.all.sorted_by(step => (step != first, step != second)) {
+        match step {
+          :stroke => {
+            stroke_across_the_mouth(tab)
+            has_bar = holds_sand
+          }
+          :change_tool => {
+            holds_sand = not holds_sand
+            tab.click(if holds_sand { "Sand" } else { "Hand" })
+          }
+          :new_night => {
+            tab.click("New night")
+            has_bar = false
+          }
+        }
+      }
+
+      expect (first, second, is_inlet_closed(tab)) == (first, second, has_bar)
+    }
+  }
+}
