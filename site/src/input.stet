@@ -10,7 +10,9 @@ type Move = hover(Vec2) | drag(Vec2) | leave
 
 pub var tool = Tool.fingers
 pub var shows_dark_plankton = false
-var moves: List<Move> = []
+
+// Each move has the tool that it was made with, since another may be chosen before the next frame.
+var moves: List<(Tool, Move)> = []
 
 // The pointer that's pressed. Other fingers are ignored until it's lifted.
 var pressing: Int? = none
@@ -45,19 +47,23 @@ pub fn leave(event: PointerEvent) {
 
 // Without a GPU there's no world to take the moves, and they would pile up.
 fn record(move: Move) {
-  if play.has_gpu == true { @moves.push(move) }
+  if play.has_gpu == true { @moves.push((@tool, move)) }
 }
 
 fn is_second_finger(event: PointerEvent) -> Bool { @pressing is some(first) and first != event.id }
 
+pub fn forget_moves() { @moves.clear() }
+
 pub fn pass_to(edit world: World) {
-  world.hold(@tool)
-  world.shows_dark_plankton = @shows_dark_plankton
-  for move in replace(edit @moves, []) {
+  for (held, move) in replace(edit @moves, []) {
+    world.hold(held)
     match move {
       :hover(at) => world.point(at, false)
       :drag(at) => world.point(at, true)
       :leave => world.stop_pointing()
     }
   }
+
+  world.hold(@tool)
+  world.shows_dark_plankton = @shows_dark_plankton
 }

@@ -48,6 +48,8 @@ task run_world {
   run while @has_gpu == true and @screen is some(canvas)
   restart on @nights
 
+  // Any moves that are still waiting were meant for the night before.
+  input.forget_moves()
   var world = World(population, seconds_after_dusk: Opening.seconds_after_dusk())
   var pace = Pace(await Window.next_frame())
   loop {
