@@ -134,3 +134,10 @@ test "on a phone the controls fit, and a tap lights the water under the finger" 
     expect box.x >= 0 and box.x + box.width <= 390
   }
 }
+
+test "the toolbar fits on the smallest phone" {
+  tab = open_tab("/")
+  tab.resize(320, 568)
+  tray = tab.bounding_box(css(".tray"))
+  expect tray.x >= 0 and tray.x + tray.width <= 320
+}
