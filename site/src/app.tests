@@ -135,9 +135,15 @@ test "on a phone the controls fit, and a tap lights the water under the finger" 
   }
 }
 
-test "the toolbar fits on the smallest phone" {
-  tab = open_tab("/")
-  tab.resize(320, 568)
-  tray = tab.bounding_box(css(".tray"))
-  expect tray.x >= 0 and tray.x + tray.width <= 320
+test "the toolbar and the figures fit in a window of any width, from the smallest phone's up" {
+  set_time_limit(12m)
+  tab = open_bay()
+  tab.set_gpu_drawing(false)
+  for width in 320..=800 by 15 {
+    tab.resize(width, 568)
+    for part in [".tray", "footer p", ".gauges"] {
+      box = tab.bounding_box(css(part))
+      expect 0 <= box.x and box.x + box.width <= F64(width)
+    }
+  }
 }
