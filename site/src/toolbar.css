@@ -13,5 +13,5 @@ hr { height: auto; margin: 4px; border: 0; border-left: 1px solid #7dd3fc2b; }
 button[aria-pressed="true"] { color: #8fe3ff; background: #38bdf82b; }
 
 @media (max-width: 34rem) {
-  button { flex-direction: column; gap: 2px; height: auto; padding: 6px 9px; font-size: 0.72rem; }
+  button { flex-direction: column; gap: 2px; height: auto; padding: 6px min(9px, 2vw); font-size: 0.72rem; }
 }
