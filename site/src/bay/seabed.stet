@@ -33,12 +33,15 @@ pub fn Seabed.of(shore: Shore, left: Int, top: Int) -> Seabed {
     }
   }
 
-  is_divided = 0 < wet_count < cells_per_plot and pool_size(shore, left, top, a_wet_cell) < wet_count
+  is_divided =
+    0 < wet_count < cells_per_plot and pool_size(shore, left, top, a_wet_cell) < wet_count
   if is_divided { Seabed {} } else { bed }
 }
 
 fn is_wet(shore: Shore, column: Int, row: Int) -> Bool {
-  column < chart.columns and row < chart.rows and shore.cells[chart.index_of(column, row)].height < 0
+  column < chart.columns
+    and row < chart.rows
+    and shore.cells[chart.index_of(column, row)].height < 0
 }
 
 // How many cells water can reach from `start`, without leaving the plot.
