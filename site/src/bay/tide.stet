@@ -4,14 +4,17 @@
 //
 // A level is a share of the bay's depth, above or below its mean.
 import math { tau }
+import shading { saturate }
 import ../rules/chart
 import ./inlet { Inlet }
-import ./seabed { Seabed, plot_size }
-import ./shore { Shore }
+import ./pools { Patch }
+import ./shore { Shore, deepest }
 
 pub const period_seconds = 60.0
 pub const high_water: F32 = 0.2
 
+// The tide changes gently from place to place, so it's worked out on plots of several cells.
+pub const plot_size = 6
 pub const plot_columns = chart.columns / plot_size
 const plot_count = plot_columns * (chart.rows / plot_size)
 const first_sea_column = plot_columns - 8
@@ -29,8 +32,19 @@ const least_top_speed: F32 = 0.4
 // The untouched inlet's width, in cells.
 const natural_width: F32 = 86
 
-// `east` and `south` are the flows to the next plots, and `rise` is how fast the level goes up.
-data Plot { bed: Seabed = Seabed {}, level: F32 = 0, rise: F32 = 0, east: F32 = 0, south: F32 = 0 }
+// `wetness` is the share of the plot that's under water, and `openness` is how freely water crosses
+// it. It opens to the next plot if their water is all one pool. `east` and `south` are the flows to
+// those plots, and `rise` is how fast the level goes up.
+data Plot {
+  wetness: F32 = 0,
+  openness: F32 = 0,
+  opens_east: Bool = false,
+  opens_south: Bool = false,
+  level: F32 = 0,
+  rise: F32 = 0,
+  east: F32 = 0,
+  south: F32 = 0,
+}
 
 // `sea_reach` is how many cells further in than usual the coast current comes.
 pub type Tide {
@@ -66,8 +80,25 @@ fn sea_reach_through(inlet: Inlet) -> F32 { max(inlet.width - natural_width, 0) 
 pub fn Tide.survey(edit self, shore: Shore, inlet: Inlet) {
   @top_speed = top_speed_through(inlet)
   @sea_reach = sea_reach_through(inlet)
+  for edit plot in @plots { (plot.wetness, plot.openness) = (0, 0) }
+
+  share = 1 / F32(plot_size * plot_size)
+  for k, ground in shore.cells {
+    if ground.height >= 0 { continue }
+    depth = saturate(-ground.height / deepest)
+    edit plot = @plots[plot_of(k % chart.columns, k / chart.columns)]
+    plot.wetness += share
+    plot.openness += share * depth * depth
+  }
+
+  // A wall can be thinner than a plot, so two that have water may still have sand between them.
   for k in 0..plot_count {
-    @plots[k].bed = Seabed.of(shore, k % plot_columns * plot_size, k / plot_columns * plot_size)
+    (left, top) = (k % plot_columns * plot_size, k / plot_columns * plot_size)
+    with_east = Patch { left, top, width: 2 * plot_size, height: plot_size }
+    with_south = Patch { left, top, width: plot_size, height: 2 * plot_size }
+    edit plot = @plots[k]
+    plot.opens_east = plot.wetness > 0 and with_east.is_one_pool(shore)
+    plot.opens_south = plot.wetness > 0 and with_south.is_one_pool(shore)
   }
 }
 
@@ -75,16 +106,20 @@ pub fn Tide.step(edit self, seconds: F32) {
   @time += seconds
   for k in 0..plot_count {
     plot = @plots[k]
-    @plots[k].east = if plot.bed.opens_east {
-      @next_flow(plot.east, plot, @plots[k + 1], seconds)
-    } else {
-      0
+    if (k + 1) % plot_columns != 0 {
+      @plots[k].east = if plot.opens_east {
+        @next_flow(plot.east, plot, @plots[k + 1], seconds)
+      } else {
+        0
+      }
     }
 
-    @plots[k].south = if plot.bed.opens_south {
-      @next_flow(plot.south, plot, @plots[k + plot_columns], seconds)
-    } else {
-      0
+    if k + plot_columns < plot_count {
+      @plots[k].south = if plot.opens_south {
+        @next_flow(plot.south, plot, @plots[k + plot_columns], seconds)
+      } else {
+        0
+      }
     }
   }
 
@@ -93,11 +128,11 @@ pub fn Tide.step(edit self, seconds: F32) {
 
 // Water runs downhill, and the sea bed slows it.
 fn Tide.next_flow(self, flow: F32, from: Plot, to: Plot, seconds: F32) -> F32 {
-  openness = min(from.bed.openness, to.bed.openness)
+  openness = min(from.openness, to.openness)
   if openness == 0 { return 0 }
 
   free = flow + (gravity * openness * (from.level - to.level) - bed_friction * flow) * seconds
-  most = @top_speed * min(from.bed.wetness, to.bed.wetness)
+  most = @top_speed * min(from.wetness, to.wetness)
   free.clamp(-most, most)
 }
 
@@ -111,7 +146,7 @@ fn Tide.fill_plots(edit self, seconds: F32) {
       plot.level = sea_level
     } else {
       gain = from_west + from_north - plot.east - plot.south
-      plot.rise = if plot.bed.wetness > 0 { gain / plot.bed.wetness } else { 0 }
+      plot.rise = if plot.wetness > 0 { gain / plot.wetness } else { 0 }
       plot.level += plot.rise * seconds
     }
   }
@@ -127,8 +162,8 @@ pub fn Tide.bay_level(self) -> F32 {
   var volume: F32 = 0, area: F32 = 0
   for k, plot in @plots {
     if k % plot_columns * plot_size >= chart.inlet_column { continue }
-    volume += plot.level * plot.bed.wetness
-    area += plot.bed.wetness
+    volume += plot.level * plot.wetness
+    area += plot.wetness
   }
 
   if area > 0 { volume / area } else { 0 }

@@ -32,6 +32,17 @@ test "a wall that's pared thin keeps the tide out, and a gap in it lets in only 
   expect 0.03 < range_in_bay(shore) < 0.1
 }
 
+test "neither the tip of a sandbar nor a bump in the coast is taken for a wall" {
+  plots = Tide(shore_with_gap(F32(each(8, 16, 32, 56, 120)))).plots
+  for k, plot in plots {
+    if plot.wetness == 0 or k % plot_columns >= first_sea_column { continue }
+    expect plot.opens_east or plots[k + 1].wetness == 0
+    expect plot.opens_south
+      or k + plot_columns >= plot_count
+      or plots[k + plot_columns].wetness == 0
+  }
+}
+
 test "the wider the mouth is dug, the more of the tide gets in, but never more than the sea has" {
   set_time_limit(3m)
   ranges = [86, 92, 100, 120, 160].map(width => range_in_bay(shore_with_mouth(F32(width))))
@@ -58,8 +69,8 @@ fn peak_speed(shore: Shore) -> F32 {
     tide.step(tick)
     if k % 30 != 0 { continue }
     for plot in tide.plots {
-      if plot.bed.wetness > 0 {
-        peak = max(peak, max(plot.east.abs(), plot.south.abs()) / plot.bed.wetness)
+      if plot.wetness > 0 {
+        peak = max(peak, max(plot.east.abs(), plot.south.abs()) / plot.wetness)
       }
     }
   }
