@@ -10,6 +10,16 @@ A moonlit bay, seen from above and drawn by WebGPU. Its 400,000 plankton drift w
 - **Reveal** shows the plankton that are dark: ready ones in blue, and resting ones in rose.
 - **New night** starts again. So does the page, if the browser takes its GPU away.
 
+## Questions for the owner
+
+- **Should the two-point rule be judged over several nights?** It's judged on one, and it passes partly by luck. A change of under 0.1% in the tide put 2 m at 98.6 against 100.7 for 8 m, which breaks it.
+- **Should the bay end at the viewer's sandbar?** It ends at a fixed line. So with a bar 12 m inside that line, the page says "Inlet closed" while the count falls by about 5% and the Bay gauge still moves.
+- **Should a bar further in count as the inlet?** The inlet is only measured from 9 m outside that line to 16 m inside it. A bar that joins the headlands but bows in by 20 m seals the bay, yet reads "Inlet 9.0 m", with beacons.
+- **Should a thin wall that holds read as closed?** One that's a meter thick and slanting can read 0.3 m, and half a meter can read 1.0 m, though no water gets through. It errs that way because plankton can cross some thin walls.
+- **Should buried plankton count?** A heap about 18 m square buries 9% of them, and the page still counts those as in the bay.
+- **Should a bloom get round a sandbar?** Blooms hug the north coast, so a bar that juts out there seems to turn them away. An 8 m inlet then holds about 94% in minutes 4–6, and not 100%, though the notice says that it lets some in.
+- **Should the keyboard stir and draw?** It can work every button, but stirring, sand and the spade need a pointer.
+
 ## What narrowing gains
 
 In twelve minutes, the untouched bay loses about a third of its plankton. An inlet of 8 m or less keeps nearly all of them, and going narrower gains no more. These are the percentages of dusk's plankton in the bay, with the gap in the middle of the mouth and 4,000 plankton. A bay can pass 100 by catching some that began at sea.
@@ -25,7 +35,7 @@ In twelve minutes, the untouched bay loses about a third of its plankton. An inl
 
 In each span, an inlet of 8 m or less has to hold more than the untouched one, and no inlet may hold over two points less than a wider one in the same place. That's measured for these six, and isn't proved.
 
-Digging the mouth wider loses more, since it lets the coast current in. The two-point rule is measured for these dug mouths too, each a straight cut through the headlands. Other widths and shapes aren't measured, and chance moves a figure by a point or so, so two nearly equal widths could still break it.
+Digging the mouth wider loses more, since it lets the coast current in. The two-point rule is measured for these dug mouths too, each a straight cut through the headlands. Other widths and shapes could break it, since chance moves a narrow inlet's figure by about a point, and the untouched one's by up to four.
 
 | Dug mouth | Minutes 0–2 | 2–4 | 4–6 | 6–8 | 8–10 | 10–12 |
 |-|-|-|-|-|-|-|
@@ -45,19 +55,21 @@ These are proved, of the same whole-number code that the GPU runs. The proofs tr
 - **The plankton add up.** In every census, those that are ready, flashing and resting in the bay equal those that were there at dusk, plus arrivals through the inlet, minus departures. Each figure is the true count of the plankton that the census was given. A new plankter is ready, and has made no crossing. The GPU's loop never changes its nerve or where it began, and counts each crossing once, until one plankter has made four billion round trips.
   - Splitting the plankton into batches to be counted, and showing the figures, are only tested.
 - **Water that moves all together triggers no flash.** If every cell has the same flow, nobody starts to flash, however fast it goes. A flash starts exactly when a ready plankter on the chart feels more shear than it can bear. There's no shear where the cells on its four sides move alike, and there's some between two streams that don't.
-  - Rounding the currents to whole numbers is only tested. So is how much shear there is, and that water which turns like a wheel has none.
+  - Rounding the currents to whole numbers is only tested. So are how much shear there is, how much a plankter can bear, and that water which turns like a wheel has none.
 - **A rest is never cut short.** However a plankter is stirred, its flash runs until its store is empty. It then stays dark for all 600 ticks of its rest, and is ready at the end of them. The GPU's loop moves each plankter's light on by just one tick, on the chart or off it.
   - It's only tested that the bay runs that loop once a tick, that a plankter which comes back in a bloom is the same one, and that 600 ticks take ten seconds on the page. Below 20 frames a second, they take longer.
 - **Plankton enter and leave the bay only by drifting.** A move that begins or ends in the bay is at most a meter east or west, and a meter north or south. So is any other, except that a plankter can leave the chart, or come back, at the edge of the open sea. Within those limits, one that's on the chart goes exactly where the currents send it.
-  - It's only tested that every move goes through this rule, and that the currents send a plankter along with the water. Those are worked out in floats.
+  - It's only tested that every move goes through this rule, that the currents send a plankter along with the water and not through sand, and that lost ones do come back. Those are worked out in floats.
 
 These are only tested.
 
 - That a closed sandbar holds the plankton in under hard stirring, even if it's thin or slanting, and that the page doesn't say "Inlet closed" while water can get through.
+- That no tide gets through a wall, however thin, and that sand which is drawn across a running tide leaves no spring behind.
 - That a narrower inlet lets in less of the tide, at a gentler speed, and loses fewer plankton on the ebb. What that gains over a night is left to the slow checks.
 - That a mouth which is dug wider loses more on the ebb than the untouched one, and that its tide stays bounded. The tide's top speed has no ceiling, and needs none, since the sea bed holds a wide mouth's tide well below it.
 - That the water goes around the land and stays stable.
 - That an oar's eddies go dark and wind in a thin blue filament, both in the water and in the picture. That's for one stroke.
+- That a stroke keeps its tool and its night, even if frames are slow.
 - The blooms and their notice, the inlet's width, and how the boat and the animals move.
 - The figures on the page, and the picture. Tests look in it for the water, sand, trees, wakes, hand, oar, boat, animals, beacons and fireflies.
 
@@ -68,7 +80,7 @@ The moon's reflection has only been looked at. The page has only run on a softwa
 - "Fresh water" means water whose plankton are ready.
 - Plankton are never born and never die. Those that drift out of the picture wait at sea until they're brought back. They go on resting there, and nothing sets them off.
 - The census counts everything west of a fixed line between the headlands, wherever you put your sandbars. The beacons mark the widest gap on the narrowest crossing near that line.
-- An inlet is only closed if the sand stands clear of the water all the way across. A crack or a very thin wall counts as 0.3 m.
+- An inlet is only closed if the sand stands clear of the water all the way across. A crack or a very thin wall counts as a gap, usually of 0.3 m.
 - The spade leaves the roots of the headlands, so the mouth can't be dug wider than 43.5 m. Without them, the widest mouth would hold more than a narrower one.
 - Plankton slide off a sandbar. Those under a great heap of sand may stay buried, and still count.
 
@@ -84,7 +96,7 @@ It's all in site/src. Start with world.stet.
 | scene/ | The shaders. There are no images or meshes |
 | app, play, pace, input, toolbar, gauges | The page |
 
-`stet prove` checks the proofs. `stet test` takes about nine minutes, since the page's tests draw in software.
+`stet prove` checks the proofs. `stet test` takes about eleven minutes, since the page's tests draw in software.
 
 The two checks in slow/ stand apart from those. Each runs the whole world for twelve minutes, which takes about five for each inlet on four cores. Run them after any change to the tide, the currents, the blooms or the spade's reach.
 
