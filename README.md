@@ -46,7 +46,7 @@ Digging the mouth wider loses more, since it lets the coast current in. The two-
 | From the north bank, 26 m | 87.4 | 74.6 | 65.9 | 61.9 | 56.1 | 58.2 |
 | From the north bank, 32 m | 86.9 | 69.7 | 58.3 | 50.5 | 48.4 | 51.8 |
 | From the south bank, 26 m | 87.7 | 73.6 | 62.1 | 57.1 | 55.4 | 55.7 |
-| From the south bank, 32 m | 86.0 | 71.0 | 58.4 | 50.3 | 46.8 | 51.0 |
+| From the south bank, 32 m | 86.0 | 70.9 | 58.1 | 50.1 | 47.3 | 53.2 |
 
 ## The rules
 
