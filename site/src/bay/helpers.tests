@@ -1,4 +1,4 @@
-import shading { vec2 }
+import shading { Vec2, vec2 }
 import ./shore { Shore }
 
 pub const tick: F32 = 1.0 / 60.0
@@ -34,4 +34,11 @@ pub fn shore_with_mouth(width: F32) -> Shore {
   }
 
   dug
+}
+
+// One unbroken sandbar through these places.
+pub fn shore_with_bar(places: [Vec2]) -> Shore {
+  var barred = Shore()
+  for k in 1..places.size { barred.reshape(:heap, places[k - 1], places[k]) }
+  barred
 }

@@ -1,5 +1,5 @@
 import shading { vec2 }
-import ./helpers { shore_with_gap, shore_with_mouth }
+import ./helpers { shore_with_bar, shore_with_gap, shore_with_mouth }
 
 test "an inlet is measured between the tips of its sandbars" {
   inlet = Inlet.of(shore_with_gap(20))
@@ -32,4 +32,22 @@ test "sand can close even the widest mouth that the spade can dig" {
   column = F32(each(250, 271, 288))
   shore.reshape(:heap, vec2(column, -50), vec2(column, 300))
   expect Inlet.of(shore).width == 0
+}
+
+test "a bar that bows 20 m inward closes the inlet, until it's dug through" {
+  var shore = shore_with_bar([
+    vec2(288, 50), vec2(288, 60), vec2(208, 90), vec2(208, 126), vec2(288, 156), vec2(288, 170),
+  ])
+  expect Inlet.of(shore).width == 0 and Inlet.of(shore).widest_gap is none
+
+  shore.reshape(:dig, vec2(192, 108), vec2(224, 108))
+  expect Inlet.of(shore).width > 0 and Inlet.of(shore).widest_gap is not none
+}
+
+fn shore_walled_at(column: F32) -> Shore { shore_with_bar([vec2(column, 0), vec2(column, 216)]) }
+
+test "a wall 20 m inside the census line closes the inlet, and one 40 m inside it doesn't" {
+  expect Inlet.of(shore_walled_at(208)).width == 0
+  expect Inlet.of(shore_walled_at(128)).width == 86
+  expect Inlet.of(shore_walled_at(128)).widest_gap == Inlet.of(Shore()).widest_gap
 }
