@@ -1,4 +1,6 @@
 import shading { Vec2, vec2 }
+import ../rules/chart
+import ./shapes { center_of }
 import ./shore { Shore }
 
 pub const tick: F32 = 1.0 / 60.0
@@ -41,4 +43,16 @@ pub fn shore_with_bar(places: [Vec2]) -> Shore {
   var barred = Shore()
   for k in 1..places.size { barred.reshape(:heap, places[k - 1], places[k]) }
   barred
+}
+
+// Which cells a swimmer could get to from the open sea, over ground that's lower than `barrier`.
+pub fn open_to_the_sea(shore: Shore, barrier: F32 = 0) -> List<Bool> {
+  var is_reached = List.filled(chart.cell_count, false), waiting: List<(Int, Int)> = [(370, 108)]
+  while waiting.pop() is some((x, y)) {
+    if shore.height_at(center_of(x, y)) >= barrier { continue }
+    if replace(edit is_reached[chart.index_of(x, y)], true) { continue }
+    waiting.extend([(x - 1, y), (x + 1, y), (x, y - 1), (x, y + 1)])
+  }
+
+  is_reached
 }

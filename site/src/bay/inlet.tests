@@ -1,5 +1,5 @@
 import shading { vec2 }
-import ./helpers { shore_with_bar, shore_with_gap, shore_with_mouth }
+import ./helpers { open_to_the_sea, shore_with_bar, shore_with_gap, shore_with_mouth }
 
 test "an inlet is measured between the tips of its sandbars" {
   inlet = Inlet.of(shore_with_gap(20))
@@ -50,4 +50,42 @@ test "a wall 20 m inside the census line closes the inlet, and one 40 m inside i
   expect Inlet.of(shore_walled_at(208)).width == 0
   expect Inlet.of(shore_walled_at(128)).width == 86
   expect Inlet.of(shore_walled_at(128)).widest_gap == Inlet.of(Shore()).widest_gap
+}
+
+// A sandbar that wanders from the north shore to the south one. The spade may then dig beside its
+// first bend, which leaves anything from a dent to a channel.
+data Bend { x: Int where 40 <= it <= 320, y: Int where 20 <= it <= 196 }
+type Offset = Int where -16 <= it <= 16
+
+data Bar {
+  north_end: Int where 40 <= it <= 295,
+  bends: List<Bend> where 1 <= it.size <= 3,
+  south_end: Int where 40 <= it <= 295,
+  dig_offset: Offset?,
+}
+
+fn Bar.shore(self) -> Shore {
+  bends = @bends.map(bend => vec2(F32(bend.x), F32(bend.y)))
+  var shore = shore_with_bar([vec2(F32(@north_end), 0)] + bends + [vec2(F32(@south_end), 216)])
+  if @dig_offset is some(offset) {
+    shore.reshape(:dig, bends[0] + vec2(F32(offset), 0), bends[0] + vec2(40, 0))
+  }
+
+  shore
+}
+
+// The share of the water west of the census line that no watertight sand keeps from the sea.
+fn share_open_to_the_sea(shore: Shore) -> F64 {
+  is_open = open_to_the_sea(shore, barrier: 1)
+  water = List
+    .filled_by(chart.cell_count, k => k)
+    .filter(k => k % 384 < 288 and shore.cells[k].height < 0)
+  F64(water.count(k => is_open[k])) / F64(water.size)
+}
+
+test "wherever sand runs, the inlet is closed just when it cuts off most of the bay" (bar: Bar) {
+  shore = bar.shore()
+  (inlet, is_cut_off) = (Inlet.of(shore), share_open_to_the_sea(shore) < 0.5)
+  expect (inlet.width == 0) == is_cut_off
+  expect (inlet.widest_gap is none) == is_cut_off
 }

@@ -1,6 +1,5 @@
 import shading { Vec2, vec2 }
-import ./helpers { shore_with_gap, shore_with_mouth, shore_with_wall, tick }
-import ./shapes { center_of }
+import ./helpers { open_to_the_sea, shore_with_gap, shore_with_mouth, shore_with_wall, tick }
 import ./shore { Earthwork, brush_radius }
 
 // How far the bay rises and falls in its second tide, as a share of how far the sea does.
@@ -115,18 +114,6 @@ fn Wall.shore(self) -> Shore {
   }
 
   shore
-}
-
-// Which cells a swimmer could get to from the open sea.
-fn open_to_the_sea(shore: Shore) -> List<Bool> {
-  var is_reached = List.filled(chart.cell_count, false), waiting: List<(Int, Int)> = [(370, 108)]
-  while waiting.pop() is some((x, y)) {
-    if shore.height_at(center_of(x, y)) >= 0 { continue }
-    if replace(edit is_reached[chart.index_of(x, y)], true) { continue }
-    waiting.extend([(x - 1, y), (x + 1, y), (x, y - 1), (x, y + 1)])
-  }
-
-  is_reached
 }
 
 // How fast each cell's water is rising, twelve seconds into the first flood.
