@@ -14,11 +14,16 @@ A moonlit bay, seen from above and drawn by WebGPU. Its 400,000 plankton drift w
 
 - **Should the two-point rule be judged over several nights?** It's judged on one, and it passes partly by luck. A change of under 0.1% in the tide put 2 m at 98.6 against 100.7 for 8 m, which breaks it.
 - **Should the bay end at the viewer's sandbar?** It ends at a fixed line. So with a bar 12 m inside that line, the page says "Inlet closed" while the count falls by about 5% and the Bay gauge still moves.
-- **Should a bar further in count as the inlet?** The inlet is only measured from 9 m outside that line to 16 m inside it. A bar that joins the headlands but bows in by 20 m seals the bay, yet reads "Inlet 9.0 m", with beacons.
 - **Should a thin wall that holds read as closed?** One that's a meter thick and slanting can read 0.3 m, and half a meter can read 1.0 m, though no water gets through. It errs that way because plankton can cross some thin walls.
 - **Should buried plankton count?** A heap about 18 m square buries 9% of them, and the page still counts those as in the bay.
 - **Should a bloom get round a sandbar?** Blooms hug the north coast, so a bar that juts out there seems to turn them away. An 8 m inlet then holds about 94% in minutes 4–6, and not 100%, though the notice says that it lets some in.
 - **Should the keyboard stir and draw?** It can work every button, but stirring, sand and the spade need a pointer.
+
+## When the inlet is closed
+
+When watertight sand cuts more than half of the bay's water off from the sea, the inlet is closed and has no lights, wherever that sand runs. Sand is watertight if it stands clear of the water all the way along, which takes a wall about 0.6 to 1 m thick.
+
+Otherwise the inlet is measured, but only from 16 m inside the census line to 9 m outside it. So a wall 40 m inside, which leaves most of the bay open, still reads "Inlet 21.5 m". A gap in a bar that's beyond that limit isn't the one that's measured or lit, and the tide in the mouth goes by the measured width even when such a bar has closed the inlet.
 
 ## What narrowing gains
 

@@ -1,7 +1,9 @@
 // Measures the inlet, for the viewer to see. Its width is the least water that someone would have
-// to wade through to walk down the coast from north to south, so sandbars can be at any angle.
+// to wade through to walk down the coast from north to south, so sandbars can be at any angle. It's
+// closed if watertight sand cuts most of the bay's water off from the sea, wherever that runs.
 import shading { Vec2 }
 import ../rules/chart
+import ../rules/reach
 import ./shapes { center_of }
 import ./shore { Shore }
 
@@ -21,21 +23,39 @@ pub data Gap { from: Vec2, to: Vec2 }
 
 fn Gap.width(self) -> F32 { (@to - @from).length() }
 
-// `width` is in cells, and adds up all of the gaps. A closed inlet has none.
-pub data Inlet { width: F32 = 0, widest_gap: Gap? = none }
+// `width` is in cells, and adds up all of the gaps. A closed inlet has none. `mouth_width` is the
+// same, except that it takes no notice of sand that's too far in for the walker.
+pub data Inlet { width: F32 = 0, widest_gap: Gap? = none, mouth_width: F32 }
+
+data Crossing { width: F32 = 0, widest_gap: Gap? = none }
 
 // `bank` is where the walker last stood on land.
-data Walk { column: Int, row: Int, bank: Vec2, waded: Inlet = Inlet {} }
+data Walk { column: Int, row: Int, bank: Vec2, waded: Crossing = Crossing {} }
 
 fn is_drier(a: Walk, b: Walk) -> Bool { a.waded.width < b.waded.width }
 
 pub fn Inlet.of(shore: Shore) -> Inlet {
-  inlet = driest_crossing(shore)
-  if inlet.width > 0 { inlet } else { driest_crossing(shore, minds_cracks: true) }
+  var mouth = driest_crossing(shore)
+  if mouth.width == 0 { mouth = driest_crossing(shore, minds_cracks: true) }
+  if share_reached(shore) < 0.5 { return Inlet { mouth_width: mouth.width } }
+  Inlet { width: mouth.width, widest_gap: mouth.widest_gap, mouth_width: mouth.width }
+}
+
+// How much of the water west of the census line the sea can get to.
+fn share_reached(shore: Shore) -> F64 {
+  is_reached = reach.from_the_sea(shore.cells.map(ground => ground.height >= watertight_height))
+  var water = 0, reached = 0
+  for k, ground in shore.cells {
+    if ground.height >= 0 or k % chart.columns >= chart.inlet_column { continue }
+    water += 1
+    reached += Int(is_reached[k])
+  }
+
+  F64(reached) / F64(max(water, 1))
 }
 
 // This is Dijkstra's search.
-fn driest_crossing(shore: Shore, minds_cracks: Bool = false) -> Inlet {
+fn driest_crossing(shore: Shore, minds_cracks: Bool = false) -> Crossing {
   var walks = Heap<Walk>(), is_reached = List.filled(chart.cell_count, false)
   walks.push(Walk { column: first_column, row: 0, bank: center_of(first_column, 0) }, is_drier)
   loop {
@@ -65,7 +85,7 @@ fn Walk.on_to(self, column: Int, row: Int, shore: Shore, minds_cracks: Bool) -> 
   widest = @waded.widest_gap?.width() else 0
   if shore.height_at(from) < 0 and gap.width() > widest { next.waded.widest_gap = gap }
   if minds_cracks and @waded.width == 0 and not is_watertight(shore, gap) {
-    next.waded = Inlet { width: crack_width, widest_gap: gap }
+    next.waded = Crossing { width: crack_width, widest_gap: gap }
   }
 
   next.bank = to

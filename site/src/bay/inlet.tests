@@ -13,7 +13,7 @@ test "a slanting bar closes the inlet, and two cuts through it are added up" {
   expect 70 < Inlet.of(shore).width < 95
 
   shore.reshape(:heap, vec2(296, 50), vec2(270, 170))
-  expect Inlet.of(shore) == Inlet { width: 0, widest_gap: none }
+  expect Inlet.of(shore) == Inlet { width: 0, widest_gap: none, mouth_width: 0 }
 
   shore.reshape(:dig, vec2(260, 85), vec2(310, 85))
   shore.reshape(:dig, vec2(260, 130), vec2(310, 130))

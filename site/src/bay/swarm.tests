@@ -128,7 +128,11 @@ fn count_stirred_across(shore: Shore, column: F32, slant: F32) -> Int {
 
 test "a closed sandbar holds the plankton in under hard stirring, even if it's thin or slanting" {
   set_time_limit(5m)
-  walls: List<(F32, F32, F32)> = [(288, 14, 0), (288.5, 2.1, 0), (283, 6, -12)]
+
+  // The last two are as thin as a wall can be at their slants, and still close the inlet.
+  walls: List<(F32, F32, F32)> = [
+    (288, 14, 0), (288.5, 2.1, 0), (283, 6, -12), (283.3, 2.4, 0), (283.3, 3.4, -12),
+  ]
   (column, thickness, slant) = each(walls)
   shore = shore_with_wall(column, thickness, slant: slant)
   expect Inlet.of(shore).width == 0

@@ -69,12 +69,12 @@ pub inline fn plot_of(column: Int, row: Int) -> Int {
 // saves more of them than its eddies lose. It needs no ceiling: once the mouth is dug past 27 m,
 // the sea bed holds the tide below it.
 fn top_speed_through(inlet: Inlet) -> F32 {
-  max(natural_top_speed * (inlet.width / natural_width).powi(4), least_top_speed)
+  max(natural_top_speed * (inlet.mouth_width / natural_width).powi(4), least_top_speed)
 }
 
 // Digging away the headlands lets the coast current in. Without that, the ebb through a very wide
 // mouth would be so gentle that it lost fewer plankton than a narrower one.
-fn sea_reach_through(inlet: Inlet) -> F32 { max(inlet.width - natural_width, 0) * 0.3 }
+fn sea_reach_through(inlet: Inlet) -> F32 { max(inlet.mouth_width - natural_width, 0) * 0.3 }
 
 // Call this whenever the shore has changed.
 pub fn Tide.survey(edit self, shore: Shore, inlet: Inlet) {

@@ -94,6 +94,14 @@ test "the sea bed bounds the tide's speed, however wide the mouth is dug" {
   expect 1.5 < peak_speed(with_neck(shore, F32(each(24, 48)))) < 4
 }
 
+test "a wall far inside closes the inlet, and leaves the tide and the coast current in the mouth" {
+  var shore = shore_with_mouth(F32(each(86, 120)))
+  before = Tide(shore)
+  shore.reshape(:heap, vec2(190, 0), vec2(190, 216))
+  expect Inlet.of(shore).width == 0
+  expect (Tide(shore).top_speed, Tide(shore).sea_reach) == (before.top_speed, before.sea_reach)
+}
+
 // A sandbar from bank to bank, pared from both sides. Its measures are in quarters of a cell.
 data Wall {
   north_end: Int where 960 <= it <= 1160,
