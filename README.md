@@ -12,7 +12,6 @@ A moonlit bay, seen from above and drawn by WebGPU. Its 400,000 plankton drift w
 
 ## Questions for the owner
 
-- **Should the two-point rule be judged over several nights?** It's judged on one, and it passes partly by luck. A change of under 0.1% in the tide put 2 m at 98.6 against 100.7 for 8 m, which breaks it.
 - **Should the bay end at the viewer's sandbar?** It ends at a fixed line. So with a bar 12 m inside that line, the page says "Inlet closed" while the count falls by about 5% and the Bay gauge still moves.
 - **Should a thin wall that holds read as closed?** One that's a meter thick and slanting can read 0.3 m, and half a meter can read 1.0 m, though no water gets through. It errs that way because plankton can cross some thin walls.
 - **Should buried plankton count?** A heap about 18 m square buries 9% of them, and the page still counts those as in the bay.
@@ -38,9 +37,13 @@ In twelve minutes, the untouched bay loses about a third of its plankton. An inl
 | 2 m | 99.2 | 99.0 | 99.4 | 99.1 | 99.2 | 99.3 |
 | Closed | 100 | 100 | 100 | 100 | 100 | 100 |
 
-In each span, an inlet of 8 m or less has to hold more than the untouched one, and no inlet may hold over two points less than a wider one in the same place. That's measured for these six, and isn't proved.
+These rules are judged on one night. They're measured for the inlets in the two tables, and aren't proved.
 
-Digging the mouth wider loses more, since it lets the coast current in. The two-point rule is measured for these dug mouths too, each a straight cut through the headlands. Other widths and shapes could break it, since chance moves a narrow inlet's figure by about a point, and the untouched one's by up to four.
+- **The two-point rule.** In each span, no inlet may hold over two points less than one in the same place that's at least 2 m wider, up to the untouched 21.5 m.
+- **Inlets of 8 m or less** aren't compared with each other. In every span, each must hold at least 95%, and more than the untouched one.
+- **A dug mouth** need only end the night, in minutes 10–12, below the untouched one.
+
+Digging the mouth wider loses more, since it lets the coast current in. Each of these dug mouths is a straight cut through the headlands. Other widths and shapes could break the rules, since chance moves a narrow inlet's figure by about a point, and the untouched one's by up to four.
 
 | Dug mouth | Minutes 0–2 | 2–4 | 4–6 | 6–8 | 8–10 | 10–12 |
 |-|-|-|-|-|-|-|
@@ -108,6 +111,6 @@ The two checks in slow/ stand apart from those. Each runs the whole world for tw
     stet build slow/narrowing_pays.stet -o tmp/pays && tmp/pays
     stet build slow/narrowing_never_hurts.stet -o tmp/hurts && tmp/hurts north 32 21.5 6
 
-The first tries six inlets in the middle of the mouth. The second takes `north`, `middle` or `south` and any widths, and checks that none holds over two points less than a wider one. Widths over 21.5 m are dug, up to 42 m in the middle or 32 m from a bank.
+The first tries six inlets in the middle of the mouth. The second takes `north`, `middle` or `south` and any widths, and checks the two-point rule, the 95% and how dug mouths end. Widths over 21.5 m are dug, up to 42 m in the middle or 32 m from a bank, and the untouched inlet is then run too.
 
 The page uses Stet's look, icons, shortcuts and tooltips. It leaves out toasts, since the notice of a bloom has to last as long as the bloom does, by the world's clock. It leaves out dialog too, since one line of help for each tool is enough.

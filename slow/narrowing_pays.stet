@@ -1,5 +1,6 @@
 // Checks what narrowing the inlet gains in twelve minutes. README.md says how to run it.
-import ./night { Night, insist, is_narrowing_harmless, span_count, untouched_meters, watch }
+import ./night { Night, insist, judge, span_count, watch }
+import ./verdicts { untouched_meters }
 
 fn main() {
   var nights = [untouched_meters, 14.0, 8.0, 4.0, 2.0, 0.0].map(meters => Night(meters, :middle))
@@ -9,7 +10,7 @@ fn main() {
     insist(eight.held() > untouched.held(), "8 m holds more than the untouched bay")
     insist(four.held() > untouched.held(), "4 m holds more than the untouched bay")
     insist(two.held() > untouched.held(), "2 m holds more than the untouched bay")
-    insist(is_narrowing_harmless(nights), "no inlet is over two points below a wider one")
+    judge(nights, span)
     insist(closed.is_closed() and closed.held() >= 98.0, "a closed bay keeps its plankton")
   }
 

@@ -6,12 +6,12 @@ import ../site/src/bay/shore { brush_radius }
 import ../site/src/rules/census { Census }
 import ../site/src/rules/chart
 import ../site/src/world { World }
+import ./verdicts { Holding, untouched_meters }
 
 const population = 4000
 const seconds_per_reading = 15
 const readings_per_span = 8
 pub const span_count = 6
-pub const untouched_meters = 21.5
 
 // A reading is the percentage of dusk's plankton that's in the bay.
 pub type Night { pub readonly meters: F64, world: World, readings: List<F64> = [] }
@@ -88,10 +88,14 @@ pub fn watch(edit nights: [Night], span: Int) {
   io.write_stdout("Minutes {span * 2} to {span * 2 + 2}: {figures.join(", ")}\n")
 }
 
-pub fn is_narrowing_harmless(nights: [Night]) -> Bool {
-  nights.all(
-    one => nights.all(other => one.meters >= other.meters or one.held() >= other.held() - 2.0)
-  )
+// Checks the rules that every inlet has to keep, on the span that has just been watched.
+pub fn judge(nights: [Night], span: Int) {
+  holdings = nights.map(night => Holding { meters: night.meters, percent: night.held() })
+  insist(verdicts.is_narrowing_harmless(holdings), "no inlet is over two points below a wider one")
+  insist(verdicts.do_narrow_inlets_hold(holdings), "an inlet of 8 m or less holds 95%")
+  if span == span_count - 1 {
+    insist(verdicts.do_dug_mouths_end_lower(holdings), "a dug mouth ends below the untouched one")
+  }
 }
 
 pub data Broken { rule: Text }
