@@ -67,6 +67,21 @@ test "a sandbar appears where it's drawn, takes the red beacon with it, and can 
   expect color_at(tab, 284, 90).red < 30
 }
 
+test "the census line shows on the water for Sand and for Spade, and for no other tool" {
+  set_time_limit(12m)
+  tab = open_bay()
+  for tool in ["Sand", "Spade", "Hand", "Oar"] {
+    tab.click(tool)
+    wait(50ms)
+    for row in [75.0, 108.0, 140.0] {
+      beside = max(color_at(tab, 285, row).red, color_at(tab, 291, row).red)
+      line = color_at(tab, 288, row)
+      expect (tool, line.red > beside + 15) == (tool, tool is "Sand" | "Spade")
+      expect line.blue < 100
+    }
+  }
+}
+
 test "the headland is covered with green trees" {
   set_time_limit(12m)
   tab = open_bay()

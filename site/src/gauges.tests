@@ -1,6 +1,6 @@
-import test_tabs { BrowserTab, css }
+import test_tabs { BrowserTab, css, wait }
 import ./play { Opening }
-import ./tabs { drag_along, open_bay, pass_time }
+import ./tabs { color_at, drag_along, draw_sandbar, draw_wall, lights_shown, open_bay, pass_time }
 
 with test_tabs
 
@@ -76,6 +76,57 @@ test "the page says how wide the inlet is, or that it's closed, and a new night 
   tab.click("New night")
   pass_time(tab, 100ms)
   expect tab.is_visible("Tide rising · Inlet 21.5 m")
+}
+
+fn inlet_said(tab: BrowserTab) -> Text {
+  [line] = tab.texts(css(".tides p")) else panic("there's one reading")
+  line.cut_text(" · ").1 else panic("the tide comes first")
+}
+
+fn draw_a_frame(tab: BrowserTab) {
+  tab.set_gpu_drawing(true)
+  wait(50ms)
+}
+
+test "a straight wall closes the inlet unless it's far in, and the page says what it leaves outside" {
+  set_time_limit(24m)
+  tab = open_bay()
+  walls: List<(F64, Text)> = [
+    (72, "Inlet closed"),
+    (60, "Inlet closed · 11% left outside"),
+    (52, "Inlet closed · 24% left outside"),
+    (32, "Inlet 21.5 m"),
+  ]
+
+  for (meters_east, said) in walls {
+    tab.click("New night")
+    pass_time(tab, 50ms)
+    draw_wall(tab, meters_east * 4.0)
+    expect inlet_said(tab) == said
+    draw_a_frame(tab)
+    expect lights_shown(tab) == (meters_east == 32.0, meters_east == 32.0)
+  }
+}
+
+// Whether a red light and a green one shine just inside the bowed bar.
+fn lights_in_the_bow(tab: BrowserTab) -> (Bool, Bool) {
+  (color_at(tab, 226.5, 90.5).red > 200, color_at(tab, 224.5, 126.5).green > 200)
+}
+
+test "a bar that bows 20 m inward closes the inlet and has no lights, until it's dug through" {
+  set_time_limit(12m)
+  tab = open_bay()
+  draw_sandbar(tab, [(288, 50), (288, 60), (208, 90), (208, 126), (288, 156), (288, 170)])
+  expect inlet_said(tab) == "Inlet closed · 11% left outside"
+  draw_a_frame(tab)
+  expect lights_in_the_bow(tab) == (false, false) and lights_shown(tab) == (false, false)
+
+  tab.click("Spade")
+  drag_along(tab, [(192, 108), (224, 108)])
+  pass_time(tab, 300ms)
+  expect inlet_said(tab) == "Inlet 8.5 m"
+  draw_a_frame(tab)
+  expect lights_in_the_bow(tab) == (true, true)
 }
 
 test "the counting goes on after the browser takes the GPU away" {

@@ -45,3 +45,24 @@ pub fn drag_along(tab: BrowserTab, places: [(F64, F64)]) {
 
   tab.pointer_up()
 }
+
+// Draws with Sand, and waits for the gauges to show it.
+pub fn draw_sandbar(tab: BrowserTab, places: [(F64, F64)]) {
+  tab.click("Sand")
+  drag_along(tab, places)
+  pass_time(tab, 300ms)
+}
+
+// From the north shore to the south shore.
+pub fn draw_wall(tab: BrowserTab, column: F64) {
+  draw_sandbar(tab, [(column, 12.0), (column, 204.0)])
+}
+
+// Whether the red light and the green one shine where the untouched inlet has them.
+pub fn lights_shown(tab: BrowserTab) -> (Bool, Bool) {
+  (north, south) = (color_at(tab, 286.5, 64.5), color_at(tab, 288.5, 152.5))
+  (
+    north.red > 200 and north.red > north.blue + 20,
+    south.green > 200 and south.green > south.red + 20,
+  )
+}

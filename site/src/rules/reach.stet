@@ -30,7 +30,9 @@ pub fn from_the_sea(is_barrier: [Bool]) -> List<Bool> {
   // Nothing is reached beyond any barrier that holds the sea in, wherever that runs.
   claim every other: List<Bool> {
     if is_sealed(other, is_barrier) and other[open_sea] {
-      every k in 0..cell_count { if result[k] { other[k] } }
+      every k in 0..cell_count {
+        if result[k] { other[k] }
+      }
     }
   }
 
@@ -46,8 +48,13 @@ pub fn from_the_sea(is_barrier: [Bool]) -> List<Bool> {
     column = cell % columns
     if column > 0 { flood(cell - 1, is_barrier, edit is_reached, edit waiting) }
     if column < columns - 1 { flood(cell + 1, is_barrier, edit is_reached, edit waiting) }
-    if cell >= columns { flood(cell - columns, is_barrier, edit is_reached, edit waiting) }
-    if cell < cell_count - columns { flood(cell + columns, is_barrier, edit is_reached, edit waiting) }
+    if cell >= columns {
+      flood(cell - columns, is_barrier, edit is_reached, edit waiting)
+    }
+
+    if cell < cell_count - columns {
+      flood(cell + columns, is_barrier, edit is_reached, edit waiting)
+    }
   }
 
   is_reached
