@@ -1,4 +1,6 @@
+import shading { vec2 }
 import test_tabs { BrowserTab, css, wait }
+import ./bay/helpers { share_open_to_the_sea, shore_with_bar }
 import ./play { Opening }
 import ./tabs { color_at, drag_along, draw_sandbar, draw_wall, lights_shown, open_bay, pass_time }
 
@@ -127,6 +129,28 @@ test "a bar that bows 20 m inward closes the inlet and has no lights, until it's
   expect inlet_said(tab) == "Inlet 8.5 m"
   draw_a_frame(tab)
   expect lights_in_the_bow(tab) == (true, true)
+}
+
+// These leave 0.2%, 0.7%, a slanting corner and nearly half outside.
+const closing_bars: List<List<(F64, F64)>> = [
+  [(280, 40), (280, 180)],
+  [(278, 40), (278, 180)],
+  [(290, 55), (200, 204)],
+  [(156, 12), (156, 204)],
+]
+
+test "whatever closes the inlet, the page gives the share that the sea reaches, unless it's 0%" {
+  set_time_limit(24m)
+  tab = open_bay()
+  for bar in closing_bars {
+    share = share_open_to_the_sea(shore_with_bar(bar.map(((x, y)) => vec2(F32(x), F32(y)))))
+    percent = (share * 100.0).to_fixed(0)
+    tab.click("New night")
+    pass_time(tab, 50ms)
+    draw_sandbar(tab, bar)
+    expect inlet_said(tab)
+      == if percent == "0" { "Inlet closed" } else { "Inlet closed · {percent}% left outside" }
+  }
 }
 
 test "the counting goes on after the browser takes the GPU away" {

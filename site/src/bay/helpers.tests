@@ -56,3 +56,12 @@ pub fn open_to_the_sea(shore: Shore, barrier: F32 = 0) -> List<Bool> {
 
   is_reached
 }
+
+// The share of the water west of the census line that no watertight sand keeps from the sea.
+pub fn share_open_to_the_sea(shore: Shore) -> F64 {
+  is_open = open_to_the_sea(shore, barrier: 1)
+  water = List
+    .filled_by(chart.cell_count, k => k)
+    .filter(k => k % 384 < 288 and shore.cells[k].height < 0)
+  F64(water.count(k => is_open[k])) / F64(water.size)
+}

@@ -1,5 +1,5 @@
 import shading { vec2 }
-import ./helpers { open_to_the_sea, shore_with_bar, shore_with_gap, shore_with_mouth }
+import ./helpers { share_open_to_the_sea, shore_with_bar, shore_with_gap, shore_with_mouth }
 
 test "an inlet is measured between the tips of its sandbars" {
   inlet = Inlet.of(shore_with_gap(20))
@@ -72,15 +72,6 @@ fn Bar.shore(self) -> Shore {
   }
 
   shore
-}
-
-// The share of the water west of the census line that no watertight sand keeps from the sea.
-fn share_open_to_the_sea(shore: Shore) -> F64 {
-  is_open = open_to_the_sea(shore, barrier: 1)
-  water = List
-    .filled_by(chart.cell_count, k => k)
-    .filter(k => k % 384 < 288 and shore.cells[k].height < 0)
-  F64(water.count(k => is_open[k])) / F64(water.size)
 }
 
 test "wherever sand runs, the inlet is closed just when it cuts off most of the bay" (bar: Bar) {
