@@ -12,7 +12,6 @@ A moonlit bay, seen from above and drawn by WebGPU. Its 400,000 plankton drift w
 
 ## Questions for the owner
 
-- **Should the bay end at the viewer's sandbar?** It ends at a fixed line. So with a bar 12 m inside that line, the page says "Inlet closed" while the count falls by about 5% and the Bay gauge still moves.
 - **Should a thin wall that holds read as closed?** One that's a meter thick and slanting can read 0.3 m, and half a meter can read 1.0 m, though no water gets through. It errs that way because plankton can cross some thin walls.
 - **Should buried plankton count?** A heap about 18 m square buries 9% of them, and the page still counts those as in the bay.
 - **Should a bloom get round a sandbar?** Blooms hug the north coast, so a bar that juts out there seems to turn them away. An 8 m inlet then holds about 94% in minutes 4–6, and not 100%, though the notice says that it lets some in.
@@ -22,7 +21,9 @@ A moonlit bay, seen from above and drawn by WebGPU. Its 400,000 plankton drift w
 
 When watertight sand cuts more than half of the bay's water off from the sea, the inlet is closed and has no lights, wherever that sand runs. Sand is watertight if it stands clear of the water all the way along, which takes a wall about 0.6 to 1 m thick.
 
-Otherwise the inlet is measured, but only from 16 m inside the census line to 9 m outside it. So a wall 40 m inside, which leaves most of the bay open, still reads "Inlet 21.5 m". A gap in a bar that's beyond that limit isn't the one that's measured or lit, and the tide in the mouth goes by the measured width even when such a bar has closed the inlet.
+The census still counts everything west of a fixed line between the headlands, which shows faintly on the water while Sand or Spade is chosen. So a closed inlet also says what share of the water west of that line the sea still reaches, as in "Inlet closed · 11% left outside". That's rounded to a whole percent, and left out at 0.
+
+Unless it's closed in that way, the inlet is measured, but only from 16 m inside the census line to 9 m outside it. So a wall 40 m inside, which leaves most of the bay open, still reads "Inlet 21.5 m". A gap in a bar that's beyond that limit isn't the one that's measured or lit, and the tide in the mouth goes by the measured width even when such a bar has closed the inlet.
 
 ## What narrowing gains
 

@@ -64,7 +64,7 @@ fn dig_mouth(edit world: World, from_row: F32, to_row: F32) {
   }
 }
 
-pub fn Night.is_closed(self) -> Bool { @world.bay.inlet.width == 0 }
+pub fn Night.is_closed(self) -> Bool { @world.bay.inlet.is_closed() }
 
 pub fn Night.reading_at(self, seconds: Int) -> F64 { @readings[seconds / seconds_per_reading - 1] }
 

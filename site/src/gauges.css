@@ -46,7 +46,7 @@ li::before { content: "● "; color: var(--tint); }
 
 @media (max-width: 44rem) {
   h1 { font-size: 1.2rem; }
-  .gauges { flex-direction: column; width: 100%; font-size: 0.72rem; }
+  .gauges { flex-direction: column; width: 100%; font-size: 0.72rem; white-space: normal; }
   .population { min-width: 0; }
   .tides { grid-template-columns: 9rem auto 1fr auto 1fr; }
   .tides p { grid-column: auto; }

@@ -1,12 +1,13 @@
 // The strip along the top of the page, which shows the census and the tide.
 import gpu
 import ./bay/bay { Bay }
+import ./bay/inlet { Inlet }
 import ./bay/tide { Stage, high_water }
 import ./rules/census { Census }
 import ./rules/chart
 
 // `sea_level` and `bay_level` are percentages of the way from low water to high.
-data Reading { stage: Stage, sea_level: F64, bay_level: F64, inlet_meters: F64, has_bloom: Bool }
+data Reading { stage: Stage, sea_level: F64, bay_level: F64, inlet: Inlet, has_bloom: Bool }
 
 var census: Census? = none
 var reading: Reading? = none
@@ -16,7 +17,7 @@ pub fn read(bay: Bay) {
     stage: bay.tide.stage(),
     sea_level: 50.0 + 50.0 * F64(bay.tide.sea_level() / high_water),
     bay_level: 50.0 + 50.0 * F64(bay.tide.bay_level() / high_water),
-    inlet_meters: F64(bay.inlet.width) / F64(chart.cells_per_meter),
+    inlet: bay.inlet,
     has_bloom: bay.has_bloom(),
   }
 
@@ -72,11 +73,17 @@ view Population(census: Census) {
   </section>
 }
 
-view Tides(reading: Reading) {
-  inlet = if reading.inlet_meters > 0.0 { "{reading.inlet_meters.to_fixed(1)} m" } else { "closed" }
+fn describe(inlet: Inlet) -> Text {
+  meters = F64(inlet.width) / F64(chart.cells_per_meter)
+  if not inlet.is_closed() { return "Inlet {meters.to_fixed(1)} m" }
 
+  outside = (100.0 * inlet.share_reached).round()
+  if outside == 0.0 { "Inlet closed" } else { "Inlet closed · {outside.to_fixed(0)}% left outside" }
+}
+
+view Tides(reading: Reading) {
   <section class="tides" aria-label="Tide">
-    <p>"{reading.stage.label} · Inlet {inlet}"</p>
+    <p>"{reading.stage.label} · {describe(reading.inlet)}"</p>
     <span>"Sea"</span>
     <div class="bar"><div class="sea" style.width="{reading.sea_level}%"></div></div>
     <span>"Bay"</span>

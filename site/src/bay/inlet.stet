@@ -24,8 +24,11 @@ pub data Gap { from: Vec2, to: Vec2 }
 fn Gap.width(self) -> F32 { (@to - @from).length() }
 
 // `width` is in cells, and adds up all of the gaps. A closed inlet has none. `mouth_width` is the
-// same, except that it takes no notice of sand that's too far in for the walker.
-pub data Inlet { width: F32 = 0, widest_gap: Gap? = none, mouth_width: F32 }
+// same, except that it takes no notice of sand that's too far in for the walker. `share_reached` is
+// how much of the water west of the census line the sea can get to.
+pub data Inlet { width: F32 = 0, widest_gap: Gap? = none, mouth_width: F32, share_reached: F64 }
+
+pub fn Inlet.is_closed(self) -> Bool { @width == 0 }
 
 data Crossing { width: F32 = 0, widest_gap: Gap? = none }
 
@@ -37,12 +40,12 @@ fn is_drier(a: Walk, b: Walk) -> Bool { a.waded.width < b.waded.width }
 pub fn Inlet.of(shore: Shore) -> Inlet {
   var mouth = driest_crossing(shore)
   if mouth.width == 0 { mouth = driest_crossing(shore, minds_cracks: true) }
-  if share_reached(shore) < 0.5 { return Inlet { mouth_width: mouth.width } }
-  Inlet { width: mouth.width, widest_gap: mouth.widest_gap, mouth_width: mouth.width }
+  closed = Inlet { mouth_width: mouth.width, share_reached: share_reached_by_the_sea(shore) }
+  if closed.share_reached < 0.5 { return closed }
+  Inlet { ..closed, width: mouth.width, widest_gap: mouth.widest_gap }
 }
 
-// How much of the water west of the census line the sea can get to.
-fn share_reached(shore: Shore) -> F64 {
+fn share_reached_by_the_sea(shore: Shore) -> F64 {
   is_reached = reach.from_the_sea(shore.cells.map(ground => ground.height >= watertight_height))
   var water = 0, reached = 0
   for k, ground in shore.cells {

@@ -13,7 +13,7 @@ test "a slanting bar closes the inlet, and two cuts through it are added up" {
   expect 70 < Inlet.of(shore).width < 95
 
   shore.reshape(:heap, vec2(296, 50), vec2(270, 170))
-  expect Inlet.of(shore) == Inlet { width: 0, widest_gap: none, mouth_width: 0 }
+  expect Inlet.of(shore).width == 0 and Inlet.of(shore).widest_gap is none
 
   shore.reshape(:dig, vec2(260, 85), vec2(310, 85))
   shore.reshape(:dig, vec2(260, 130), vec2(310, 130))
@@ -79,4 +79,17 @@ test "wherever sand runs, the inlet is closed just when it cuts off most of the 
   (inlet, is_cut_off) = (Inlet.of(shore), share_open_to_the_sea(shore) < 0.5)
   expect (inlet.width == 0) == is_cut_off
   expect (inlet.widest_gap is none) == is_cut_off
+  expect inlet.share_reached == share_open_to_the_sea(shore)
+}
+
+fn fill_with_sand(edit shore: Shore, as_far_east_as: F32) {
+  for row in 0..=216 by 6 {
+    shore.reshape(:heap, vec2(0, F32(row)), vec2(as_far_east_as, F32(row)))
+  }
+}
+
+test "a bay that's all sand is closed, and leaves nothing outside" {
+  var shore = Shore()
+  fill_with_sand(edit shore, 300)
+  expect Inlet.of(shore).is_closed() and Inlet.of(shore).share_reached == 0
 }

@@ -4,6 +4,7 @@ import graphics { Frame, Grid }
 import shading { Rgb, Vec2, black, noise }
 import ../bay/shore { Ground }
 import ../bay/tide { high_water }
+import ../rules/chart
 import ../world { World }
 import ./animals
 import ./beach
@@ -25,6 +26,7 @@ pub fn draw(world: World, canvas: HTMLCanvasElement, ticks: Int) {
     time: bay.time(),
     bay_tide: bay.tide.bay_level() / high_water,
     sea_tide: bay.tide.sea_level() / high_water,
+    shows_census_line: world.hand.tool.moves_earth(),
   }
 
   glow = Glow.draw(edit frame, world, ticks)
@@ -53,8 +55,15 @@ fn land_and_water(at: Vec2, night: Night, glow: Glow, grounds: Grid<Ground>) -> 
   if land_share < 1 {
     slope = sea.wave_slope(at, night.time)
     plankton = glow.in_water(at + slope, night.framing.pixel)
-    color += (sea.color(at, max(-dryness, 0), slope, night.time) + plankton) * (1 - land_share)
+    water = sea.color(at, max(-dryness, 0), slope, night.time) + plankton + census_line(at, night)
+    color += water * (1 - land_share)
   }
 
   as_seen(color)
+}
+
+// The plankton are counted west of this line, wherever the sand goes.
+fn census_line(at: Vec2, night: Night) -> Rgb {
+  if not night.shows_census_line { return black }
+  moonlight * (night.framing.cover((at.x - F32(chart.inlet_column)).abs() - 0.2) * 0.06)
 }

@@ -5,6 +5,8 @@ import ../bay/water { Stirrer }
 
 pub type Tool = fingers | oar | sand | spade
 
+pub fn Tool.moves_earth(self) -> Bool { self is :sand | :spade }
+
 // The hand can't push the water faster than this, in cells a second, though it can move faster.
 const hardest_push: F32 = 75
 
