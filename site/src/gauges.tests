@@ -170,7 +170,7 @@ Later is Opening {
 }
 
 const bloom_notice =
-  "A bloom is drifting down the coast. Even a narrow inlet will let some of it in."
+  "A bloom is drifting down the coast. Even a narrow inlet can let some of it in."
 
 test "the notice of a bloom appears as the bloom begins" with Opening = Later { seconds: 117 } {
   set_time_limit(12m)
@@ -188,4 +188,22 @@ test "the notice of a bloom stays until the bloom is over" with Opening = Later 
   expect tab.is_visible(bloom_notice)
   pass_time(tab, 300ms)
   expect not tab.is_visible(bloom_notice)
+}
+
+const in_a_bloom = Later { seconds: 119 }
+
+test "with the inlet closed, Sand's help and a bloom's notice say that the spade reopens it"
+    with Opening = in_a_bloom {
+  set_time_limit(12m)
+  tab = open_bay()
+  draw_wall(tab, 288)
+  expect tab.texts(css("[role=status]")) == [
+    "A bloom is drifting down the coast, but the inlet is closed. The spade reopens it.",
+    "The inlet is closed. The spade reopens it.",
+  ]
+
+  tab.click("New night")
+  pass_time(tab, 100ms)
+  expect tab.texts(css("[role=status]"))
+    == [bloom_notice, "Draw a sandbar out from the red or green light, to narrow the inlet."]
 }

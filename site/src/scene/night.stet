@@ -10,7 +10,13 @@ pub const moonlight: Rgb = rgb(0.55, 0.72, 1)
 pub const toward_moon: Vec2 = vec2(0.75, -0.66)
 
 // `bay_tide` and `sea_tide` run from -1 at low water to 1 at high water.
-pub data Night { framing: Framing, time: F32, bay_tide: F32, sea_tide: F32, shows_census_line: Bool }
+pub data Night {
+  framing: Framing,
+  time: F32,
+  bay_tide: F32,
+  sea_tide: F32,
+  shows_census_line: Bool,
+}
 
 // The height on the beach that the water has reached. It stays low, so that a sandbar that holds
 // the water back never looks drowned.
