@@ -207,3 +207,30 @@ test "with the inlet closed, Sand's help and a bloom's notice say that the spade
   expect tab.texts(css("[role=status]"))
     == [bloom_notice, "Draw a sandbar out from the red or green light, to narrow the inlet."]
 }
+
+// Whatever the tool, the page's words have to agree with its reading of the inlet.
+fn expect_words_to_fit(tab: BrowserTab, is_closed: Bool) {
+  expect inlet_said(tab).starts_with("Inlet closed") == is_closed
+  for tool in ["Hand", "Oar", "Sand", "Spade"] {
+    tab.click(tool)
+    words = tab.texts(css("[role=status]")).join(" ")
+    expect (tool, words.contains("light")) == (tool, tool == "Sand" and not is_closed)
+    expect (tool, words.contains("let some of it in")) == (tool, not is_closed)
+    expect (tool, words.contains("spade reopens")) == (tool, is_closed)
+  }
+}
+
+test "the page only speaks of lights, or of a bloom getting in, while the inlet is open"
+    with Opening = in_a_bloom {
+  set_time_limit(12m)
+  tab = open_bay()
+  draw_wall(tab, 128)
+  expect_words_to_fit(tab, false)
+  draw_wall(tab, 208)
+  expect_words_to_fit(tab, true)
+
+  tab.click("Spade")
+  drag_along(tab, [(192, 108), (224, 108)])
+  pass_time(tab, 300ms)
+  expect_words_to_fit(tab, false)
+}
