@@ -6,7 +6,7 @@ A moonlit bay, seen from above and drawn by WebGPU. Its 400,000 plankton drift w
 
 - **Hand** and **Oar** (keys 1 and 2). Drag to stir, or tap to splash. The fish scatter, and if you hold still the ray comes to look.
 - **Sand** and **Spade** (3 and 4). Draw the inlet, or any other sandbar or channel. A tide comes every minute, and each ebb takes plankton out to sea. A narrow inlet holds the tide back.
-- Every other tide, a bloom brings lost plankton back down the coast. Even a narrow inlet lets some of it in, so there's no need to reopen yours.
+- Every other tide, a bloom brings lost plankton back down the coast. Even a narrow inlet can let some of it in. If yours is closed, the bloom's notice and Sand's help say so, and that the spade reopens it.
 - **Reveal** shows the plankton that are dark: ready ones in blue, and resting ones in rose.
 - **New night** starts again. So does the page, if the browser takes its GPU away.
 

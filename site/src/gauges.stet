@@ -12,6 +12,8 @@ data Reading { stage: Stage, sea_level: F64, bay_level: F64, inlet: Inlet, has_b
 var census: Census? = none
 var reading: Reading? = none
 
+pub live is_inlet_closed = @reading?.inlet.is_closed() == true
+
 pub fn read(bay: Bay) {
   @reading = Reading {
     stage: bay.tide.stage(),
@@ -33,6 +35,11 @@ action fetch_census(take batches: gpu.Buffer<Census>) {
 
 fn percent(part: Int, whole: Int) -> F64 { 100.0 * F64(part) / F64(max(whole, 1)) }
 
+table bloom_notice(is_closed: Bool) -> Str {
+  false => "A bloom is drifting down the coast. Even a narrow inlet can let some of it in."
+  true  => "A bloom is drifting down the coast, but the inlet is closed. The spade reopens it."
+}
+
 pub view Gauges() {
   <header>
     <h1>"A Bay That Glows"</h1>
@@ -43,9 +50,7 @@ pub view Gauges() {
       </div>
     }
     <p class="news" role="status">
-      if @reading?.has_bloom == true {
-        "A bloom is drifting down the coast. Even a narrow inlet will let some of it in."
-      }
+      if @reading?.has_bloom == true { {bloom_notice(@is_inlet_closed)} }
     </p>
   </header>
 }

@@ -169,25 +169,24 @@ Later is Opening {
   fn seconds_after_dusk(self) -> Size { @seconds }
 }
 
-const bloom_notice =
-  "A bloom is drifting down the coast. Even a narrow inlet can let some of it in."
+const open_notice = "A bloom is drifting down the coast. Even a narrow inlet can let some of it in."
 
 test "the notice of a bloom appears as the bloom begins" with Opening = Later { seconds: 117 } {
   set_time_limit(12m)
   tab = open_bay()
   pass_time(tab, 800ms)
-  expect tab.is_visible("Tide rising · Inlet 21.5 m") and not tab.is_visible(bloom_notice)
+  expect tab.is_visible("Tide rising · Inlet 21.5 m") and not tab.is_visible(open_notice)
   pass_time(tab, 300ms)
-  expect tab.texts(css("header [role=status]")) == [bloom_notice]
+  expect tab.texts(css("header [role=status]")) == [open_notice]
 }
 
 test "the notice of a bloom stays until the bloom is over" with Opening = Later { seconds: 133 } {
   set_time_limit(12m)
   tab = open_bay()
   pass_time(tab, 800ms)
-  expect tab.is_visible(bloom_notice)
+  expect tab.is_visible(open_notice)
   pass_time(tab, 300ms)
-  expect not tab.is_visible(bloom_notice)
+  expect not tab.is_visible(open_notice)
 }
 
 const in_a_bloom = Later { seconds: 119 }
@@ -205,7 +204,7 @@ test "with the inlet closed, Sand's help and a bloom's notice say that the spade
   tab.click("New night")
   pass_time(tab, 100ms)
   expect tab.texts(css("[role=status]"))
-    == [bloom_notice, "Draw a sandbar out from the red or green light, to narrow the inlet."]
+    == [open_notice, "Draw a sandbar out from the red or green light, to narrow the inlet."]
 }
 
 // Whatever the tool, the page's words have to agree with its reading of the inlet.

@@ -1,6 +1,7 @@
 // The buttons along the bottom of the page, and their keys.
 import icons { Icon }
 import widgets/shortcuts
+import ./gauges
 import ./input
 import ./play
 import ./visitors/hand { Tool }
@@ -12,11 +13,12 @@ table label(tool: Tool) -> Str {
   :spade   => "Spade"
 }
 
-table hint(tool: Tool) -> Str {
-  :fingers => "Drag to trail your fingers through the water."
-  :oar     => "Pull a short stroke, and watch its eddies wander."
-  :sand    => "Draw a sandbar out from the red or green light, to narrow the inlet."
-  :spade   => "Drag to dig a channel, and let the tide in."
+table hint(tool: Tool, is_inlet_closed: Bool) -> Str {
+  :fingers | _     => "Drag to trail your fingers through the water."
+  :oar     | _     => "Pull a short stroke, and watch its eddies wander."
+  :sand    | true  => "The inlet is closed. The spade reopens it."
+  :sand    | false => "Draw a sandbar out from the red or green light, to narrow the inlet."
+  :spade   | _     => "Drag to dig a channel, and let the tide in."
 }
 
 fn key_of(tool: Tool) -> Text { "{Int(tool) + 1}" }
@@ -32,7 +34,7 @@ pub fn press_key(event: KeyEvent) {
 
 pub view Toolbar() {
   <footer>
-    <p role="status">{hint(input.tool)}</p>
+    <p role="status">{hint(input.tool, gauges.is_inlet_closed)}</p>
     <div class="tray glass" role="group" aria-label="Tools">
       for tool in Tool.all {
         <button
