@@ -2,7 +2,10 @@ import shading { vec2 }
 import test_tabs { BrowserTab, css, wait }
 import ./bay/helpers { share_open_to_the_sea, shore_with_bar }
 import ./play { Opening }
-import ./tabs { color_at, drag_along, draw_sandbar, draw_wall, lights_shown, open_bay, pass_time }
+import ./tabs {
+  Later, in_a_bloom, color_at, drag_along, draw_sandbar, draw_wall, lights_shown, open_bay,
+  pass_time,
+}
 
 with test_tabs
 
@@ -163,12 +166,6 @@ test "the counting goes on after the browser takes the GPU away" {
   expect numbers_in(tab, "li.flashing")[0] > 5000
 }
 
-type Later { seconds: Size }
-
-Later is Opening {
-  fn seconds_after_dusk(self) -> Size { @seconds }
-}
-
 const open_notice = "A bloom is drifting down the coast. Even a narrow inlet can let some of it in."
 
 test "the notice of a bloom appears as the bloom begins" with Opening = Later { seconds: 117 } {
@@ -188,8 +185,6 @@ test "the notice of a bloom stays until the bloom is over" with Opening = Later 
   pass_time(tab, 300ms)
   expect not tab.is_visible(open_notice)
 }
-
-const in_a_bloom = Later { seconds: 119 }
 
 test "with the inlet closed, Sand's help and a bloom's notice say that the spade reopens it"
     with Opening = in_a_bloom {

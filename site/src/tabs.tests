@@ -1,7 +1,17 @@
 // Helpers for tests that open the page. Places are in the chart's cells.
 import test_tabs { BrowserTab, css, open_blank_tab, wait }
+import ./play { Opening }
 
 pub data Color { red: Int, green: Int, blue: Int }
+
+// A night that begins this long after dusk.
+pub data Later { seconds: Size }
+
+pub Later is Opening {
+  fn seconds_after_dusk(self) -> Size { @seconds }
+}
+
+pub const in_a_bloom = Later { seconds: 119 }
 
 pub fn open_bay() -> BrowserTab {
   tab = open_blank_tab()
