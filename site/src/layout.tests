@@ -25,9 +25,9 @@ fn expect_lights_clear(tab: BrowserTab, width: Int, height: Int) {
   expect (width, height, hidden) == (width, height, [])
 }
 
-// Sand has the longest help.
+// Sand has the longest help, and a touch screen has the tallest buttons.
 fn open_with_sand() -> BrowserTab {
-  tab = open_bay()
+  tab = open_bay(has_touch: each(false, true))
   pass_time(tab, 50ms)
   tab.press("3")
   expect tab.has_text(css(".news"), "A bloom") and tab.has_text(css("footer"), "red or green light")
@@ -74,4 +74,34 @@ test "on a sideways phone every figure fits in the top fifth, even with the long
   draw_wall(tab, 208)
   expect tab.has_text(css(".tides"), "24% left outside")
   for (width, height) in sideways_phones { expect_to_fit_sideways(tab, width, height) }
+}
+
+// These crowd round the smallest windows, and both sides of each size where the layout changes.
+const sides = [
+  320, 340, 375, 414, 480, 544, 545, 568, 600, 667, 704, 705, 768, 850, 970, 1280, 2560,
+]
+
+test "nothing covers either light in any window from 568 by 320 up, upright or sideways" {
+  set_time_limit(24m)
+  tab = open_with_sand()
+  for width in sides {
+    for height in sides.filter(side => max(side, width) >= 568) {
+      expect_lights_clear(tab, width, height)
+      if height <= 480 { expect_to_fit_sideways(tab, width, height) }
+    }
+  }
+}
+
+test "no button's tooltip covers a light on the smallest phone" {
+  set_time_limit(12m)
+  tab = open_with_sand()
+  for (width, height) in [(568, 320), (320, 568)] {
+    tab.resize(width, height)
+    for button in ["Hand", "Oar", "Sand", "Spade", "Reveal", "New night"] {
+      tab.press("tab")
+      tab.focus(button)
+      expect tab.is_visible(css("[role=tooltip]"))
+      expect_lights_clear(tab, width, height)
+    }
+  }
 }

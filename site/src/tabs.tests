@@ -13,9 +13,10 @@ pub Later is Opening {
 
 pub const in_a_bloom = Later { seconds: 119 }
 
-pub fn open_bay() -> BrowserTab {
+pub fn open_bay(has_touch: Bool = false) -> BrowserTab {
   tab = open_blank_tab()
   tab.add_gpu()
+  if has_touch { tab.add_touch_screen() }
   tab.resize(960, 540)
   tab.visit("/")
   wait(100ms)
