@@ -10,6 +10,8 @@ A moonlit bay, seen from above and drawn by WebGPU. Its 400,000 plankton drift w
 - **Reveal** shows the plankton that are dark: ready ones in blue, and resting ones in rose.
 - **New night** starts again. So does the page, if the browser takes its GPU away.
 
+From 568×320 up, and upright from 320×568, nothing covers either light of the untouched inlet. On a sideways phone the title goes, and the gauges keep every figure within the top fifth of the window.
+
 ## Questions for the owner
 
 - **Should a thin wall that holds read as closed?** One that's a meter thick and slanting can read 0.3 m, and half a meter can read 1.0 m, though no water gets through. It errs that way because plankton can cross some thin walls.

@@ -9,3 +9,8 @@ canvas { position: fixed; inset: 0; width: 100%; height: 100%; touch-action: non
 
 /* A white tooltip would dazzle in so dark a picture. */
 .floating-panel { color: #d9e8f6; background: #12263d; }
+
+/* In a low window, a tooltip of two lines would reach the green light. */
+@media (orientation: landscape) and (max-height: 34rem) {
+  .floating-panel { max-width: none; white-space: nowrap; }
+}

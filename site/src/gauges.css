@@ -27,6 +27,7 @@ h1 {
 }
 
 p, ul, li { margin: 0; padding: 0; }
+p { white-space: normal; }
 ul { display: grid; grid-template-columns: repeat(3, 1fr); list-style: none; }
 li, strong, .tides p { font-weight: 400; color: #d9e8f6; }
 li::before { content: "● "; color: var(--tint); }
@@ -46,8 +47,18 @@ li::before { content: "● "; color: var(--tint); }
 
 @media (max-width: 44rem) {
   h1 { font-size: 1.2rem; }
-  .gauges { flex-direction: column; width: 100%; font-size: 0.72rem; white-space: normal; }
+  .gauges { flex-direction: column; width: 100%; font-size: 0.72rem; }
   .population { min-width: 0; }
-  .tides { grid-template-columns: 9rem auto 1fr auto 1fr; }
+  .tides { grid-template-columns: var(--reading-width, 9rem) auto 1fr auto 1fr; }
   .tides p { grid-column: auto; }
+}
+
+/* In a low window the red light is near the top, and the gauges and the news have to end above it. */
+@media (orientation: landscape) and (max-height: 34rem) {
+  header { inset: 0.2rem 0.4rem auto; justify-content: end; gap: 0.15rem; }
+  h1 { display: none; }
+  .gauges { gap: 1px 1rem; padding: 0.15rem 0.7rem; font-size: 0.72rem; line-height: 1.2; }
+  .population { gap: 2px; min-width: min(28rem, 55vw); }
+  .tides { --reading-width: minmax(9rem, max-content); }
+  .news { font-size: 0.78rem; line-height: 1.2; }
 }

@@ -74,6 +74,11 @@ test "on a sideways phone every figure fits in the top fifth, even with the long
   draw_wall(tab, 208)
   expect tab.has_text(css(".tides"), "24% left outside")
   for (width, height) in sideways_phones { expect_to_fit_sideways(tab, width, height) }
+  for width in sides {
+    if width >= 568 { expect_to_fit_sideways(tab, width, 320) }
+    tab.resize(width, 700)
+    expect not tab.overflows_horizontally(css("header, .gauges, .gauges :is(section, li, p)"))
+  }
 }
 
 // These crowd round the smallest windows, and both sides of each size where the layout changes.
