@@ -1,10 +1,10 @@
 import shading { vec2 }
-import test_tabs { BrowserTab, css, wait }
+import test_tabs { BrowserTab, css }
 import ./bay/helpers { share_open_to_the_sea, shore_with_bar }
 import ./play { Opening }
 import ./tabs {
-  Later, in_a_bloom, color_at, drag_along, draw_sandbar, draw_wall, lights_shown, open_bay,
-  pass_time,
+  Later, in_a_bloom, color_at, drag_along, draw_a_frame, inlet_said, draw_sandbar, draw_wall,
+  lights_shown, open_bay, pass_time,
 }
 
 with test_tabs
@@ -81,16 +81,6 @@ test "the page says how wide the inlet is, or that it's closed, and a new night 
   tab.click("New night")
   pass_time(tab, 100ms)
   expect tab.is_visible("Tide rising · Inlet 21.5 m")
-}
-
-fn inlet_said(tab: BrowserTab) -> Text {
-  [line] = tab.texts(css(".tides p")) else panic("there's one reading")
-  line.cut_text(" · ").1 else panic("the tide comes first")
-}
-
-fn draw_a_frame(tab: BrowserTab) {
-  tab.set_gpu_drawing(true)
-  wait(50ms)
 }
 
 test "a straight wall closes the inlet unless it's far in, and the page says what it leaves outside" {

@@ -36,6 +36,11 @@ pub fn pass_time(tab: BrowserTab, time: Duration) {
   wait(time)
 }
 
+pub fn draw_a_frame(tab: BrowserTab) {
+  tab.set_gpu_drawing(true)
+  wait(50ms)
+}
+
 // Draws enough frames for the plankton's streaks to build up.
 pub fn look(tab: BrowserTab) {
   tab.set_gpu_drawing(true)
@@ -67,6 +72,11 @@ pub fn draw_sandbar(tab: BrowserTab, places: [(F64, F64)]) {
 // From the north shore to the south shore.
 pub fn draw_wall(tab: BrowserTab, column: F64) {
   draw_sandbar(tab, [(column, 12.0), (column, 204.0)])
+}
+
+pub fn inlet_said(tab: BrowserTab) -> Text {
+  [line] = tab.texts(css(".tides p")) else panic("there's one reading")
+  line.cut_text(" · ").1 else panic("the tide comes first")
 }
 
 // Whether the red light and the green one shine where the untouched inlet has them.
