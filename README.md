@@ -6,6 +6,7 @@ A moonlit bay, seen from above and drawn by WebGPU. Its 400,000 plankton drift w
 
 - **Hand** and **Oar** (keys 1 and 2). Drag to stir, or tap to splash. The fish scatter, and if you hold still the ray comes to look.
 - **Sand** and **Spade** (3 and 4). Draw the inlet, or any other sandbar or channel. A tide comes every minute, and each ebb takes plankton out to sea. A narrow inlet holds the tide back.
+- **Without a pointer,** Tab to the water, which gets a ring and a line of help. Held arrow keys move the tool 10 m a second, in the screen's directions and never off the chart, and holding Space presses it. It starts where the pointer last was, or else in the middle of the bay. Losing the focus lifts it and stops it.
 - Every other tide, a bloom brings lost plankton back down the coast. Even a narrow inlet can let some of it in. If yours is closed, the bloom's notice and Sand's help say so, and that the spade reopens it.
 - **Reveal** shows the plankton that are dark: ready ones in blue, and resting ones in rose.
 - **New night** starts again. So does the page, if the browser takes its GPU away.
@@ -17,7 +18,6 @@ From 568×320 up, and upright from 320×568, nothing covers either light of the 
 - **Should a thin wall that holds read as closed?** One that's a meter thick and slanting can read 0.3 m, and half a meter can read 1.0 m, though no water gets through. It errs that way because plankton can cross some thin walls.
 - **Should buried plankton count?** A heap about 18 m square buries 9% of them, and the page still counts those as in the bay.
 - **Should a bloom get round a sandbar?** Blooms hug the north coast, so a bar that juts out there seems to turn them away. An 8 m inlet then holds about 94% in minutes 4–6, and not 100%, though the notice says that it lets some in.
-- **Should the keyboard stir and draw?** It can work every button, but stirring, sand and the spade need a pointer.
 
 ## When the inlet is closed
 
@@ -92,6 +92,7 @@ The moon's reflection has only been looked at. The page has only run on a softwa
 - Plankton are never born and never die. Those that drift out of the picture wait at sea until they're brought back. They go on resting there, and nothing sets them off.
 - The census counts everything west of a fixed line between the headlands, wherever you put your sandbars. The beacons mark the widest gap on the narrowest crossing near that line.
 - An inlet is only closed if the sand stands clear of the water all the way across. A crack or a very thin wall counts as a gap, usually of 0.3 m.
+- Whichever of the pointer and Space presses the tool first has it until it lets go. Opening the browser's menu or leaving the window lifts it, since the page can't hear what's released there.
 - The spade leaves the roots of the headlands, so the mouth can't be dug wider than 43.5 m. Without them, the widest mouth would hold more than a narrower one.
 - Plankton slide off a sandbar. Those under a great heap of sand may stay buried, and still count.
 

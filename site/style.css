@@ -3,7 +3,8 @@
 
 :root { --font-size: 14px; }
 html, body { height: 100%; overflow: hidden; background: #030a18; user-select: none; }
-canvas { position: fixed; inset: 0; width: 100%; height: 100%; touch-action: none; cursor: crosshair; }
+canvas { position: fixed; inset: 0; width: 100%; height: 100%; touch-action: none; cursor: crosshair; outline: none; }
+canvas.focus-ring { outline: 3px solid #8fe3ff; outline-offset: -3px; }
 .alert { position: fixed; top: 45%; left: 50%; translate: -50%; }
 .glass { border: 1px solid #7dd3fc1f; border-radius: 12px; background: #030914c4; }
 

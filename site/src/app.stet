@@ -11,14 +11,22 @@ with play.Opening = play.AtDusk {}
 view Page() {
   <main class="dark" on.keydown={toolbar.press_key(event)}>
     <canvas
-      role="img"
+      class.focus-ring={input.is_on_keys}
+      tabindex="0"
+      role="application"
       aria-label="A bay at night, seen from above. Its plankton flash blue wherever the water is stirred."
+      aria-description={toolbar.keys_hint}
       on.mount={play.show_on(element)}
       on.pointerdown={input.press(event)}
       on.pointermove={input.follow(event)}
       on.pointerup={input.release(event)}
       on.pointercancel={input.leave(event)}
       on.pointerleave={input.leave(event)}
+      on.focus={input.focus()}
+      on.blur={input.blur()}
+      on.keydown={input.press_key(event)}
+      on.keyup={input.release_key(event)}
+      on.contextmenu={input.open_menu(event)}
     ></canvas>
     if play.has_gpu == false {
       <p class="alert">"This page needs a browser that has WebGPU."</p>

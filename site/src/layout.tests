@@ -25,11 +25,13 @@ fn expect_lights_clear(tab: BrowserTab, width: Int, height: Int) {
   expect (width, height, hidden) == (width, height, [])
 }
 
-// Sand has the longest help, and a touch screen has the tallest buttons.
+// Sand has the longest help, the keyboard adds a line, and a touch screen has the tallest buttons.
 fn open_with_sand() -> BrowserTab {
   tab = open_bay(has_touch: each(false, true))
   pass_time(tab, 50ms)
   tab.press("3")
+  tab.press("tab")
+  expect tab.is_visible(css(".keys"))
   expect tab.has_text(css(".news"), "A bloom") and tab.has_text(css("footer"), "red or green light")
   tab
 }

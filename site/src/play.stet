@@ -57,7 +57,7 @@ task run_world {
     ticks = pace.ticks_for(now)
     if ticks == 0 { continue }
 
-    input.pass_to(edit world)
+    input.pass_to(edit world, now)
     for _ in 0..ticks {
       if world.bay.ticks % ticks_per_reading == 0 { gauges.read(world.bay) }
       world.tick()

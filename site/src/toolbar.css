@@ -8,6 +8,7 @@ footer {
 }
 
 p { margin: 0 1rem; text-align: center; color: #b4cbe2; text-shadow: 0 0 4px black, 0 0 8px black; }
+.keys { color: #8fe3ff; }
 .tray { display: flex; gap: 2px; padding: 4px; pointer-events: auto; }
 hr { height: auto; margin: 4px; border: 0; border-left: 1px solid #7dd3fc2b; }
 button[aria-pressed="true"] { color: #8fe3ff; background: #38bdf82b; }
@@ -17,6 +18,7 @@ button[aria-pressed="true"] { color: #8fe3ff; background: #38bdf82b; }
 }
 
 @media (max-width: 34rem) {
+  p { font-size: 0.8rem; line-height: 1.3; }
   button { flex-direction: column; gap: 2px; height: auto; padding: 6px min(9px, 2vw); font-size: 0.72rem; }
 }
 

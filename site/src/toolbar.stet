@@ -21,6 +21,8 @@ table hint(tool: Tool, is_inlet_closed: Bool) -> Str {
   :spade   | _     => "Drag to dig a channel, and let the tide in."
 }
 
+pub const keys_hint = "Arrows move the tool, and Space presses it."
+
 fn key_of(tool: Tool) -> Text { "{Int(tool) + 1}" }
 
 const commands: List<shortcuts.Command<Tool>> =
@@ -35,6 +37,7 @@ pub fn press_key(event: KeyEvent) {
 pub view Toolbar() {
   <footer>
     <p role="status">{hint(input.tool, gauges.is_inlet_closed)}</p>
+    if input.is_on_keys { <p class="keys">{keys_hint}</p> }
     <div class="tray glass" role="group" aria-label="Tools">
       for tool in Tool.all {
         <button

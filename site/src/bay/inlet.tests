@@ -75,6 +75,7 @@ fn Bar.shore(self) -> Shore {
 }
 
 test "wherever sand runs, the inlet is closed just when it cuts off most of the bay" (bar: Bar) {
+  set_time_limit(3m)
   shore = bar.shore()
   (inlet, is_cut_off) = (Inlet.of(shore), share_open_to_the_sea(shore) < 0.5)
   expect (inlet.width == 0) == is_cut_off

@@ -16,7 +16,7 @@ pub fn Framing.new(width: F32, height: F32) -> Framing {
 }
 
 // Goes from the chart's axes to the camera's, or back again.
-fn Framing.turned(self, v: Vec2) -> Vec2 {
+pub fn Framing.turned(self, v: Vec2) -> Vec2 {
   if @is_tall { vec2(v.y, v.x) } else { v }
 }
 
