@@ -82,9 +82,9 @@ These are only tested.
 - That an oar's eddies go dark and wind in a thin blue filament, both in the water and in the picture. That's for one stroke.
 - That a stroke keeps its tool and its night, even if frames are slow.
 - The blooms and their notice, the inlet's width, and how the boat and the animals move.
-- The figures on the page, and the picture. Tests look in it for the water, sand, trees, wakes, hand, oar, boat, animals, beacons and fireflies.
+- The figures on the page, and the picture. Tests look in it for the water, sand, trees, wakes, hand, oar, boat, animals, beacons, fireflies, census line and moon.
 
-The moon's reflection has only been looked at. The page has only run on a software GPU, so its frame rate on a real one hasn't been measured.
+The page has only run on a software GPU, so its frame rate on a real one hasn't been measured.
 
 ## Where the brief was silent
 

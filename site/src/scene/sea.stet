@@ -36,9 +36,10 @@ fn bed(at: Vec2, depth: F32, time: F32) -> Rgb {
 }
 
 fn sky(at: Vec2, slope: Vec2, time: F32) -> Rgb {
-  from_moon = (at + slope * 75 - moon_at).length()
-  moon =
-    smoothstep(8, 4, from_moon) * 0.5 + exp(-from_moon / 17) * 0.06 + exp(-from_moon / 70) * 0.012
+  // The waves only nudge the moon's edge and shade its face. Any more would break it into pieces.
+  from_moon = (at + slope * 3 - moon_at).length()
+  disc = smoothstep(13, 7, from_moon) * (0.21 + slope.dot(toward_moon) * 0.09)
+  moon = disc + exp(-from_moon / 17) * 0.04 + exp(-from_moon / 70) * 0.012
   sheen = max(slope.dot(toward_moon), 0) * 0.014
   moonlight * (moon + sheen + stars(at + slope * 3, time) * (1 - exposure(at)))
 }
