@@ -13,15 +13,18 @@ A moonlit bay, seen from above and drawn by WebGPU. Its 400,000 plankton drift w
 
 From 568×320 up, and upright from 320×568, nothing covers either light of the untouched inlet. On a sideways phone the title goes, and the gauges keep every figure within the top fifth of the window.
 
-## Questions for the owner
+## What the owner has decided
 
-- **Should a thin wall that holds read as closed?** One that's a meter thick and slanting can read 0.3 m, and half a meter can read 1.0 m, though no water gets through. It errs that way because plankton can cross some thin walls.
-- **Should buried plankton count?** A heap about 18 m square buries 9% of them, and the page still counts those as in the bay.
-- **Should a bloom get round a sandbar?** Blooms hug the north coast, so a bar that juts out there seems to turn them away. An 8 m inlet then holds about 94% in minutes 4–6, and not 100%, though the notice says that it lets some in.
+- **How narrowing is judged.** It's on one night, by the three rules under [What narrowing gains](#what-narrowing-gains).
+- **A crack or a thin wall reads as a small gap,** usually of 0.3 m, since plankton can cross some thin walls.
+- **Buried plankton count.** They slide off a sandbar, but a heap about 18 m square buries 9% of them.
+- **A jetty may turn a bloom away,** since blooms hug the north coast.
+- **The spade stops at 43.5 m.** It leaves the roots of the headlands, without which the widest mouth would hold more than a narrower one.
+- **The coast current enters a dug mouth.**
 
 ## When the inlet is closed
 
-When watertight sand cuts more than half of the bay's water off from the sea, the inlet is closed and has no lights, wherever that sand runs. Sand is watertight if it stands clear of the water all the way along, which takes a wall about 0.6 to 1 m thick.
+When watertight sand cuts more than half of the bay's water off from the sea, the inlet is closed and has no lights, wherever that sand runs. Sand is watertight if it stands clear of the water all the way along, which takes a wall from half a meter to a meter thick.
 
 The census still counts everything west of a fixed line between the headlands, which shows faintly on the water while Sand or Spade is chosen. So a closed inlet also says what share of the water west of that line the sea still reaches, as in "Inlet closed · 11% left outside". That's rounded to a whole percent, and left out at 0.
 
@@ -61,7 +64,7 @@ Digging the mouth wider loses more, since it lets the coast current in. Each of 
 
 ## The rules
 
-These are proved, of the same whole-number code that the GPU runs. The proofs trust Stet's model of a GPU.
+These are proved. The first four are of the same whole-number code that the GPU runs, and trust Stet's model of a GPU.
 
 - **The plankton add up.** In every census, those that are ready, flashing and resting in the bay equal those that were there at dusk, plus arrivals through the inlet, minus departures. Each figure is the true count of the plankton that the census was given. A new plankter is ready, and has made no crossing. The GPU's loop never changes its nerve or where it began, and counts each crossing once, until one plankter has made four billion round trips.
   - Splitting the plankton into batches to be counted, and showing the figures, are only tested.
@@ -71,6 +74,10 @@ These are proved, of the same whole-number code that the GPU runs. The proofs tr
   - It's only tested that the bay runs that loop once a tick, that a plankter which comes back in a bloom is the same one, and that 600 ticks take ten seconds on the page. Below 20 frames a second, they take longer.
 - **Plankton enter and leave the bay only by drifting.** A move that begins or ends in the bay is at most a meter east or west, and a meter north or south. So is any other, except that a plankter can leave the chart, or come back, at the edge of the open sea. Within those limits, one that's on the chart goes exactly where the currents send it.
   - It's only tested that every move goes through this rule, that the currents send a plankter along with the water and not through sand, and that lost ones do come back. Those are worked out in floats.
+- **The sea is stopped by watertight sand, and by nothing else.** The flood that decides whether the inlet is closed finds every cell that there's a way to from the open sea, and none beyond a barrier that holds the sea in, wherever that runs.
+  - Which sand counts as watertight, adding up the share that's reached, and what the page then says and lights, are only tested.
+- **No tool stays pressed after the viewer has let go.** A free tool is pressed by a pointer or Space going down, and by nothing else. It's lifted when that one comes up, and a loss of focus lets go of Space and the arrows. Each change gives a move that says whether it's pressed.
+  - It's only tested that the browser's events reach this rule, and that its moves reach the world.
 
 These are only tested.
 
@@ -81,7 +88,9 @@ These are only tested.
 - That the water goes around the land and stays stable.
 - That an oar's eddies go dark and wind in a thin blue filament, both in the water and in the picture. That's for one stroke.
 - That a stroke keeps its tool and its night, even if frames are slow.
-- The blooms and their notice, the inlet's width, and how the boat and the animals move.
+- That a stroke by keyboard moves the same sand as by pointer, and that the arrows keep their speed, their directions and to the chart.
+- That nothing covers the lights. That's tried in about 250 sizes of window, with and without a touch screen.
+- The blooms, their notice and the help, the inlet's width, and how the boat and the animals move.
 - The figures on the page, and the picture. Tests look in it for the water, sand, trees, wakes, hand, oar, boat, animals, beacons, fireflies, census line and moon.
 
 The page has only run on a software GPU, so its frame rate on a real one hasn't been measured.
@@ -90,11 +99,8 @@ The page has only run on a software GPU, so its frame rate on a real one hasn't 
 
 - "Fresh water" means water whose plankton are ready.
 - Plankton are never born and never die. Those that drift out of the picture wait at sea until they're brought back. They go on resting there, and nothing sets them off.
-- The census counts everything west of a fixed line between the headlands, wherever you put your sandbars. The beacons mark the widest gap on the narrowest crossing near that line.
-- An inlet is only closed if the sand stands clear of the water all the way across. A crack or a very thin wall counts as a gap, usually of 0.3 m.
+- The beacons mark the widest gap on the narrowest crossing near the census line.
 - Whichever of the pointer and Space presses the tool first has it until it lets go. Opening the browser's menu or leaving the window lifts it, since the page can't hear what's released there.
-- The spade leaves the roots of the headlands, so the mouth can't be dug wider than 43.5 m. Without them, the widest mouth would hold more than a narrower one.
-- Plankton slide off a sandbar. Those under a great heap of sand may stay buried, and still count.
 
 ## The code
 
@@ -102,11 +108,11 @@ It's all in site/src. Start with world.stet.
 
 | | |
 |-|-|
-| rules/ | The proved rules: a store of light, shear, a plankter's move and its tick, and the census |
+| rules/ | The proved rules: a store of light, shear, a plankter's move and its tick, the census, and the sea's reach |
 | bay/ | The simulation: the shore and the tide on the CPU, and the water and the plankton on the GPU |
 | visitors/ | Whatever stirs the water |
 | scene/ | The shaders. There are no images or meshes |
-| app, play, pace, input, toolbar, gauges | The page |
+| app, play, pace, input, controls, toolbar, gauges | The page |
 
 `stet prove` checks the proofs. `stet test` takes about eleven minutes, since the page's tests draw in software.
 
@@ -117,4 +123,4 @@ The two checks in slow/ stand apart from those. Each runs the whole world for tw
 
 The first tries six inlets in the middle of the mouth. The second takes `north`, `middle` or `south` and any widths, and checks the two-point rule, the 95% and how dug mouths end. Widths over 21.5 m are dug, up to 42 m in the middle or 32 m from a bank, and the untouched inlet is then run too.
 
-The page uses Stet's look, icons, shortcuts and tooltips. It leaves out toasts, since the notice of a bloom has to last as long as the bloom does, by the world's clock. It leaves out dialog too, since one line of help for each tool is enough.
+The page uses Stet's look, icons, shortcuts and tooltips. The arrows and Space don't go through shortcuts, which hears presses and not how long a key is held. It leaves out toasts, since the notice of a bloom has to last as long as the bloom does, by the world's clock. It leaves out dialog too, since one line of help for each tool is enough.
