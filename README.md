@@ -114,7 +114,7 @@ It's all in site/src. Start with world.stet.
 | scene/ | The shaders. There are no images or meshes |
 | app, play, pace, input, controls, toolbar, gauges | The page |
 
-`stet prove` checks the proofs. `stet test` takes about eleven minutes, since the page's tests draw in software.
+`stet prove` checks the proofs. `stet test` takes about twenty minutes, since the page's tests draw in software.
 
 The two checks in slow/ stand apart from those. Each runs the whole world for twelve minutes, which takes about five for each inlet on four cores. Run them after any change to the tide, the currents, the blooms or the spade's reach.
 
