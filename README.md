@@ -116,7 +116,7 @@ It's all in site/src. Start with world.stet.
 
 `stet prove` checks the proofs. `stet test` takes about twenty minutes, since the page's tests draw in software.
 
-The two checks in slow/ stand apart from those. Each runs the whole world for twelve minutes, which takes about five for each inlet on four cores. Run them after any change to the tide, the currents, the blooms or the spade's reach.
+The two checks in slow/ stand apart from those. Each runs the whole world for twelve minutes, which takes five to ten for each inlet on four cores. Run them after any change to the tide, the currents, the blooms or the spade's reach.
 
     stet build slow/narrowing_pays.stet -o tmp/pays && tmp/pays
     stet build slow/narrowing_never_hurts.stet -o tmp/hurts && tmp/hurts north 32 21.5 6
