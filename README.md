@@ -9,9 +9,23 @@ A moonlit bay, seen from above and drawn by WebGPU. Its 400,000 plankton drift w
 - **Without a pointer,** Tab to the water, which gets a ring and a line of help. Held arrow keys move the tool 10 m a second, in the screen's directions and never off the chart, and holding Space presses it. It starts where the pointer last was, or else in the middle of the bay. Losing the focus lifts it and stops it.
 - Every other tide, a bloom brings lost plankton back down the coast. Even a narrow inlet can let some of it in. If yours is closed, the bloom's notice and Sand's help say so, and that the spade reopens it.
 - **Reveal** shows the plankton that are dark: ready ones in blue, and resting ones in rose.
-- **New night** starts again. So does the page, if the browser takes its GPU away.
+- **New night** starts again, from the untouched shore.
+- **Log** (key L) shows whether your inlet helped, and lets you [try a shore again](#the-log).
 
 From 568×320 up, and upright from 320×568, nothing covers either light of the untouched inlet. On a sideways phone the title goes, and the gauges keep every figure within the top fifth of the window.
+
+## The log
+
+The Log button and L open and close it, and Escape closes it. It starts closed, and stays open from night to night. Looking at it never changes the night.
+
+- **Readings.** Open or closed, it reads the census and the inlet at dusk and every five seconds after, by the night's own clock. A reading's share is the plankton in the bay as a percentage of those at dusk, to one decimal. From dusk to the latest, none is missing, doubled or later changed.
+- **The chart** draws each night's share, on axes that fit every night and at least two minutes. Blooms are shaded, and a mark shows where tonight's inlet differs from the reading before.
+- **The dashed line is only a guide.** It's the first twelve minutes of one untouched night, measured beforehand. Yours can stray from it by a few points, if you stir the water or your GPU rounds differently.
+- **The legend** gives every line at the time of tonight's latest reading, or at its last if it ends sooner. Each night's inlet is the one in its last reading. Below it is the time to the next bloom, or what's left of this one.
+- **The table** has a row for each whole minute of tonight, newest first. Those in the bay a minute before, plus in, minus out, are those in the bay now.
+- **Past nights.** A night that ends is kept if it has a reading at 0:10. The newest three stay. They're numbered from 1 as they're kept, and a reload forgets them.
+- **Start from this shore** ends tonight, and begins a night with that sand and those channels as they were last left. It's as if they were drawn in an instant at dusk, so every night begins with the same plankton. If the browser takes its GPU away, the night ends, and the next starts from its shore.
+- **Room.** From 960×540 up, the open log leaves the gauges, the tools and both lights of the untouched inlet clear. In a smaller window it may cover the bay, and scrolls.
 
 ## What the owner has decided
 
