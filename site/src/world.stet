@@ -18,8 +18,14 @@ pub type World {
   pub shows_dark_plankton: Bool = false,
 }
 
-pub fn World.new(population: Population, seconds_after_dusk: Size = 0) -> World {
+// The plankton are placed by the untouched shore, so that they're the same whatever `shore` is.
+pub fn World.new(
+  population: Population,
+  shore: Shore? = none,
+  seconds_after_dusk: Size = 0,
+) -> World {
   var bay = Bay(Shore(), population)
+  if shore is some(drawn) { bay.replace_shore(drawn) }
   bay.pass_tide(seconds_after_dusk)
   World { bay }
 }

@@ -51,3 +51,29 @@ test "an oar's eddies go dark, and wind fresh water in between them as a thin fi
   expect filament.size > 30 and filament.size > lit.size * 2 / 3
   expect every x in [236, 240, 244, 248] { filament.any(at => F32(x) <= at.x < F32(x) + 4) }
 }
+
+test "a night that begins from a shore is the same as one where it's drawn in an instant at dusk" {
+  var drawn = World(4000)
+  strokes: List<(Tool, Vec2, Vec2)> = [
+    (:sand, vec2(288, 40), vec2(288, 180)),
+    (:spade, vec2(250, 50), vec2(310, 100)),
+    (:sand, vec2(120, 100), vec2(200, 100)),
+  ]
+
+  for (tool, from, to) in strokes {
+    drawn.hold(tool)
+    for at in [from, to] { drawn.point(at, true) }
+    drawn.stop_pointing()
+  }
+
+  var begun = World(4000, shore: drawn.bay.shore)
+  expect begun.bay.shore == drawn.bay.shore and begun.bay.inlet == drawn.bay.inlet
+  expect begun.bay.swarm.spots.items() == World(4000).bay.swarm.spots.items()
+  for _ in 0..60 {
+    drawn.tick()
+    begun.tick()
+  }
+
+  expect begun.bay.swarm.spots.items() == drawn.bay.swarm.spots.items()
+  expect begun.bay.swarm.plankton.items() == drawn.bay.swarm.plankton.items()
+}

@@ -40,6 +40,16 @@ pub fn Bay.has_bloom(self) -> Bool {
 
 pub fn Bay.reshape(edit self, work: Earthwork, from: Vec2, to: Vec2) {
   @shore.reshape(work, from, to)
+  @survey()
+}
+
+// It's as if all of that sand had been moved in an instant, so the plankton stay where they are.
+pub fn Bay.replace_shore(edit self, take shore: Shore) {
+  @shore = shore
+  @survey()
+}
+
+fn Bay.survey(edit self) {
   @inlet = Inlet.of(@shore)
   @tide.survey(@shore, @inlet)
   @water.survey(@shore)
