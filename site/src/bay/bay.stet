@@ -1,6 +1,7 @@
 // The whole simulation: the shore, the tide, the water and the plankton in it.
 import gpu
 import shading { Vec2 }
+import ./blooms
 import ./inlet { Inlet }
 import ./shore { Earthwork, Shore }
 import ./swarm { Population, Swarm }
@@ -31,12 +32,9 @@ pub fn Bay.new(take shore: Shore, population: Population) -> Bay {
 
 pub fn Bay.time(self) -> F32 { F32(@ticks) * tick_seconds }
 
-// On every other tide, the sea brings back most of what it has taken. A narrow inlet's flood lags
-// behind the sea, so a bloom comes just before high water, when every inlet is drawing water in.
-pub fn Bay.has_bloom(self) -> Bool {
-  since_first = @ticks / ticks_per_second - 118
-  since_first >= 0 and since_first % 120 < 16
-}
+pub fn Bay.whole_seconds(self) -> Size { @ticks / ticks_per_second }
+
+pub fn Bay.has_bloom(self) -> Bool { blooms.is_under_way(@whole_seconds()) }
 
 pub fn Bay.reshape(edit self, work: Earthwork, from: Vec2, to: Vec2) {
   @shore.reshape(work, from, to)
