@@ -6,9 +6,8 @@ import ./gauges
 import ./input
 import ./pace { Pace }
 import ./scene/scene
-import ./world { World }
+import ./world { World, full_population }
 
-const population = 400_000
 const ticks_per_reading = 15
 
 // When a night begins. A test can begin later than dusk, since its GPU would take a quarter of an
@@ -50,7 +49,7 @@ task run_world {
 
   // Any moves that are still waiting were meant for the night before.
   input.forget_moves()
-  var world = World(population, seconds_after_dusk: Opening.seconds_after_dusk())
+  var world = World(full_population, seconds_after_dusk: Opening.seconds_after_dusk())
   var pace = Pace(await Window.next_frame())
   loop {
     now = await Window.next_frame()

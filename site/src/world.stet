@@ -9,6 +9,9 @@ import ./visitors/fish { Fish }
 import ./visitors/hand { Hand, Tool }
 import ./visitors/ray { Ray }
 
+// How many plankton the page has.
+pub const full_population = 400_000
+
 pub type World {
   pub readonly bay: Bay,
   pub readonly hand: Hand = Hand(),

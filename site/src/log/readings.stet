@@ -1,5 +1,7 @@
 // One night's readings, and the figures that the log works out from them.
 
+import ../rules/census { Census }
+
 pub const seconds_per_reading = 5
 const readings_per_minute = 60 / seconds_per_reading
 
@@ -7,6 +9,13 @@ const readings_per_minute = 60 / seconds_per_reading
 // dusk, and `inlet` is in the gauges' words, as in "8.0 m" or "closed".
 pub data Reading { seconds: Size, at_dusk: Size, arrivals: Size, departures: Size, inlet: Text }
   where at_dusk > 0 and departures <= at_dusk + arrivals
+
+pub fn Reading.of(seconds: Size, census: Census, inlet: Str) -> Reading {
+  claim result.in_bay() == census.ready + census.flashing + census.resting
+
+  (arrivals, departures) = (census.arrivals, census.departures)
+  Reading { seconds, at_dusk: census.founders, arrivals, departures, inlet }
+}
 
 pub fn Reading.in_bay(self) -> Int { @at_dusk + @arrivals - @departures }
 
