@@ -3,6 +3,7 @@ import browser
 import widgets/tooltips
 import ./gauges { Gauges }
 import ./input
+import ./log/panel { LogPanel }
 import ./play
 import ./toolbar { Toolbar }
 
@@ -33,6 +34,7 @@ view Page() {
     }
     <Gauges/>
     <Toolbar/>
+    <LogPanel/>
     <tooltips.Tooltips/>
   </main>
 }

@@ -1,6 +1,7 @@
 header {
-  position: fixed;
-  inset: 0.6rem 0.6rem auto;
+  position: relative;
+  grid-area: 1 / 1;
+  margin: 0.6rem 0.6rem 0;
   display: flex;
   flex-wrap: wrap;
   align-items: start;
@@ -36,7 +37,8 @@ li::before { content: "● "; color: var(--tint); }
 .tides { display: grid; grid-template-columns: auto 1fr; align-items: center; gap: 0 0.5rem; min-width: 10.5rem; }
 .tides p { grid-column: span 2; }
 
-.news { width: 100%; padding: 0 0.5rem; text-align: end; color: #8eeaff; text-shadow: 0 0 4px black, 0 0 8px black; }
+/* It keeps its line between blooms, or the log's buttons would jump when one came. */
+.news { width: 100%; min-height: 1lh; padding: 0 0.5rem; text-align: end; color: #8eeaff; text-shadow: 0 0 4px black, 0 0 8px black; }
 
 .bar { display: flex; height: 5px; overflow: hidden; border-radius: 3px; background: #ffffff17; }
 .bar div { background: var(--tint); transition: width 0.25s linear; }
@@ -55,7 +57,7 @@ li::before { content: "● "; color: var(--tint); }
 
 /* In a low window the red light is near the top, and the gauges and the news have to end above it. */
 @media (orientation: landscape) and (max-height: 34rem) {
-  header { inset: 0.2rem 0.4rem auto; justify-content: end; gap: 0.15rem; }
+  header { margin: 0.2rem 0.4rem 0; justify-content: end; gap: 0.15rem; }
   h1 { display: none; }
   .gauges { gap: 1px 1rem; padding: 0.15rem 0.7rem; font-size: 0.72rem; line-height: 1.2; }
   .population { gap: 2px; min-width: min(28rem, 55vw); }

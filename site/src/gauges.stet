@@ -7,15 +7,17 @@ import ./rules/census { Census }
 import ./rules/chart
 
 // `sea_level` and `bay_level` are percentages of the way from low water to high.
-data Reading { stage: Stage, sea_level: F64, bay_level: F64, inlet: Inlet, has_bloom: Bool }
+data Reading { seconds: Size, stage: Stage, sea_level: F64, bay_level: F64, inlet: Inlet, has_bloom: Bool }
 
 var census: Census? = none
 var reading: Reading? = none
 
 pub live is_inlet_closed = @reading?.inlet.is_closed() == true
+pub live seconds_since_dusk = @reading?.seconds
 
 pub fn read(bay: Bay) {
   @reading = Reading {
+    seconds: bay.whole_seconds(),
     stage: bay.tide.stage(),
     sea_level: 50.0 + 50.0 * F64(bay.tide.sea_level() / high_water),
     bay_level: 50.0 + 50.0 * F64(bay.tide.bay_level() / high_water),

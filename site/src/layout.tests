@@ -104,7 +104,7 @@ test "no button's tooltip covers a light on the smallest phone" {
   tab = open_with_sand()
   for (width, height) in [(568, 320), (320, 568)] {
     tab.resize(width, height)
-    for button in ["Hand", "Oar", "Sand", "Spade", "Reveal", "New night"] {
+    for button in ["Hand", "Oar", "Sand", "Spade", "Reveal", "New night", "Log"] {
       tab.press("tab")
       tab.focus(button)
       expect tab.is_visible(css("[role=tooltip]"))

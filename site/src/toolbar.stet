@@ -3,6 +3,7 @@ import icons { Icon }
 import widgets/shortcuts
 import ./gauges
 import ./input
+import ./log/panel
 import ./play
 import ./visitors/hand { Tool }
 
@@ -25,13 +26,20 @@ pub const keys_hint = "Arrows move the tool, and Space presses it."
 
 fn key_of(tool: Tool) -> Text { "{Int(tool) + 1}" }
 
-const commands: List<shortcuts.Command<Tool>> =
-  Tool.all.map(tool => shortcuts.Command { id: tool, label: label(tool), keys: key_of(tool) })
+type Shortcut = choose(Tool) | toggle_log
+
+const commands: List<shortcuts.Command<Shortcut>> =
+  Tool.all.map(tool => shortcuts.Command { id: Shortcut.choose(tool), label: label(tool), keys: key_of(tool) })
+  + [shortcuts.Command { id: Shortcut.toggle_log, label: "Log", keys: "l" }]
 
 var listener = shortcuts.Listener()
 
 pub fn press_key(event: KeyEvent) {
-  if @listener.press(event, commands) is some(tool) { input.choose(tool) }
+  shortcut = @listener.press(event, commands) else return
+  match shortcut {
+    :choose(tool) => input.choose(tool)
+    :toggle_log => if not event.repeat { panel.toggle() }
+  }
 }
 
 pub view Toolbar() {
@@ -64,6 +72,17 @@ pub view Toolbar() {
       <button class="ghost" data-tip="Start again from dusk" on.click={play.start_new_night()}>
         <Icon name={icons.moon}/>
         "New night"
+      </button>
+      <button
+        id="log-button"
+        class="ghost"
+        aria-expanded={panel.is_open}
+        data-tip="Compare nights"
+        data-tip-keys="L"
+        on.click={panel.toggle()}
+      >
+        <Icon name={icons.chart_line}/>
+        "Log"
       </button>
     </div>
   </footer>

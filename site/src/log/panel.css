@@ -1,0 +1,44 @@
+/* It has the room between the gauges and the tools, west of the inlet. */
+.log {
+  position: relative;
+  grid-area: 2 / 1;
+  align-self: start;
+  display: grid;
+  gap: 0.4rem;
+  width: min(27rem, 100% - 1.2rem);
+  max-height: calc(100% - 0.6rem);
+  margin: 0.3rem 0.6rem;
+  padding: 0 0.7rem 0.6rem;
+  overflow-y: auto;
+  scroll-padding-block: 3rem 0.6rem;
+  font-size: 0.85rem;
+  font-variant-numeric: tabular-nums;
+  color: #d9e8f6;
+  background: #040b19;
+  outline: none;
+}
+
+.heading {
+  position: sticky;
+  top: 0;
+  z-index: 5;
+  display: flex;
+  align-items: center;
+  justify-content: space-between;
+  margin-inline: -0.7rem;
+  padding: 0.25rem 0.25rem 0 0.7rem;
+  background: inherit;
+}
+
+h2 { margin: 0; font-size: 1em; font-weight: 600; }
+.countdown { margin: 0; color: #8eeaff; }
+
+/* In a tall window the inlet is at the bottom. */
+@media (orientation: portrait) {
+  .log { max-height: 75%; }
+}
+
+/* A small window has no room to spare, so there it covers the gauges too. */
+@media (width < 960px) and (height < 540px), (width < 704px) {
+  .log { grid-row: 1 / 3; max-height: calc(100% - 0.6rem); }
+}
