@@ -4,10 +4,16 @@ import ./bay/bay { Bay }
 import ./bay/inlet { Inlet }
 import ./bay/tide { Stage, high_water }
 import ./rules/census { Census }
-import ./rules/chart
 
 // `sea_level` and `bay_level` are percentages of the way from low water to high.
-data Reading { seconds: Size, stage: Stage, sea_level: F64, bay_level: F64, inlet: Inlet, has_bloom: Bool }
+data Reading {
+  seconds: Size,
+  stage: Stage,
+  sea_level: F64,
+  bay_level: F64,
+  inlet: Inlet,
+  has_bloom: Bool,
+}
 
 var census: Census? = none
 var reading: Reading? = none
@@ -81,11 +87,13 @@ view Population(census: Census) {
 }
 
 fn describe(inlet: Inlet) -> Text {
-  meters = F64(inlet.width) / F64(chart.cells_per_meter)
-  if not inlet.is_closed() { return "Inlet {meters.to_fixed(1)} m" }
-
+  size = "Inlet {inlet.size_in_words()}"
   outside = (100.0 * inlet.share_reached).round()
-  if outside == 0.0 { "Inlet closed" } else { "Inlet closed · {outside.to_fixed(0)}% left outside" }
+  if inlet.is_closed() and outside > 0.0 {
+    "{size} · {outside.to_fixed(0)}% left outside"
+  } else {
+    size
+  }
 }
 
 view Tides(reading: Reading) {

@@ -1,9 +1,11 @@
 // What the viewer has done since the last frame. Every move is kept, so that even a click that's
 // over between two frames reaches the world.
 import shading { Vec2, vec2 }
+import ./bay/shore { Shore }
 import ./controls { Act, Controls, Key, Move }
 import ./play
 import ./scene/framing { Framing }
+import ./sketch { Sketch }
 import ./visitors/hand { Tool }
 import ./world { World }
 
@@ -12,6 +14,7 @@ pub var shows_dark_plankton = false
 
 // Each move has the tool that it was made with, since another may be chosen before the next frame.
 var moves: List<(Tool, Move)> = []
+pub var sketch = Sketch(Shore())
 
 var viewer = Controls()
 pub live is_on_keys = @viewer.is_on_keys
@@ -84,22 +87,18 @@ fn act(done: Act) { record(@viewer.follow(done)) }
 
 // Without a GPU there's no world to take the moves, and they would pile up.
 fn record(made: Move?) {
-  if made is some(move) and play.has_gpu == true { @moves.push((@tool, move)) }
+  if made is some(move) and play.has_gpu == true {
+    @moves.push((@tool, move))
+    @sketch.follow(@tool, move)
+  }
 }
 
-pub fn forget_moves() { @moves.clear() }
+// Any moves that are still waiting were meant for the night before.
+pub fn start_from(take shore: Shore) { (@moves, @sketch) = ([], Sketch(shore)) }
 
 pub fn pass_to(edit world: World, now: F64) {
   steer(now)
-  for (held, move) in replace(edit @moves, []) {
-    world.hold(held)
-    match move {
-      :hover(at) => world.point(at, false)
-      :drag(at) => world.point(at, true)
-      :leave => world.stop_pointing()
-    }
-  }
-
+  for (held, move) in replace(edit @moves, []) { world.follow(held, move) }
   world.hold(@tool)
   world.shows_dark_plankton = @shows_dark_plankton
 }

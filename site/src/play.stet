@@ -2,8 +2,11 @@
 import browser
 import gpu
 import graphics
+import ./bay/shore { Shore }
 import ./gauges
 import ./input
+import ./log/readings { Reading }
+import ./log/recorder
 import ./pace { Pace }
 import ./scene/scene
 import ./world { World, full_population }
@@ -11,15 +14,17 @@ import ./world { World, full_population }
 const ticks_per_reading = 15
 
 // When a night begins. A test can begin later than dusk, since its GPU would take a quarter of an
-// hour to reach the first bloom.
+// hour to reach the first bloom. It then makes up the readings that the log would have had.
 pub port Opening {
   seconds_after_dusk() -> Size
+  skipped_readings() -> List<Reading>
 }
 
 pub data AtDusk {}
 
 pub AtDusk is Opening {
   fn seconds_after_dusk(self) -> Size { 0 }
+  fn skipped_readings(self) -> List<Reading> { [] }
 }
 
 pub var has_gpu: Bool? = none
@@ -28,7 +33,14 @@ var screen: HTMLCanvasElement? = none
 
 pub fn show_on(canvas: HTMLCanvasElement) { @screen = canvas }
 
-pub fn start_new_night() { @nights += 1 }
+pub fn start_new_night() { start_from(Shore()) }
+
+// Ends tonight, and begins a night from this shore as soon as there's a GPU.
+fn start_from(take shore: Shore) {
+  recorder.end_night(Frozen.of(input.sketch.shore))
+  input.start_from(shore)
+  @nights += 1
+}
 
 // A browser may take its GPU away, as after a long sleep, and then have none for a while.
 task find_gpu {
@@ -37,6 +49,8 @@ task find_gpu {
     if @has_gpu == true {
       await gpu.lost()
       @has_gpu = none
+      recorder.stop_waiting()
+      start_new_night()
     }
 
     await sleep(2s)
@@ -47,9 +61,10 @@ task run_world {
   run while @has_gpu == true and @screen is some(canvas)
   restart on @nights
 
-  // Any moves that are still waiting were meant for the night before.
-  input.forget_moves()
-  var world = World(full_population, seconds_after_dusk: Opening.seconds_after_dusk())
+  seconds_after_dusk = Opening.seconds_after_dusk()
+  var world =
+    World(full_population, shore: input.sketch.shore, seconds_after_dusk: seconds_after_dusk)
+  recorder.add_made_up(Opening.skipped_readings())
   var pace = Pace(await Window.next_frame())
   loop {
     now = await Window.next_frame()
@@ -59,6 +74,7 @@ task run_world {
     input.pass_to(edit world, now)
     for _ in 0..ticks {
       if world.bay.ticks % ticks_per_reading == 0 { gauges.read(world.bay) }
+      recorder.read_if_due(world.bay)
       world.tick()
     }
 

@@ -1,14 +1,17 @@
 // Helpers for tests that open the page. Places are in the chart's cells.
 import test_tabs { BrowserTab, css, open_blank_tab, wait }
+import ./log/helpers { still_night }
+import ./log/readings { Reading }
 import ./play { Opening }
 
 pub data Color { red: Int, green: Int, blue: Int }
 
-// A night that begins this long after dusk.
-pub data Later { seconds: Size }
+// A night that begins this long after dusk. Unless it's given readings, nothing happened till then.
+pub data Later { seconds: Size, readings: List<Reading>? = none }
 
 pub Later is Opening {
   fn seconds_after_dusk(self) -> Size { @seconds }
+  fn skipped_readings(self) -> List<Reading> { @readings else still_night(@seconds - 1) }
 }
 
 pub const in_a_bloom = Later { seconds: 119 }
@@ -87,3 +90,5 @@ pub fn lights_shown(tab: BrowserTab) -> (Bool, Bool) {
     south.green > 200 and south.green > south.red + 20,
   )
 }
+
+pub fn legend(tab: BrowserTab) -> List<Text> { tab.texts(css(".legend p")) }

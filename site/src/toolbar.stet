@@ -28,9 +28,11 @@ fn key_of(tool: Tool) -> Text { "{Int(tool) + 1}" }
 
 type Shortcut = choose(Tool) | toggle_log
 
-const commands: List<shortcuts.Command<Shortcut>> =
-  Tool.all.map(tool => shortcuts.Command { id: Shortcut.choose(tool), label: label(tool), keys: key_of(tool) })
-  + [shortcuts.Command { id: Shortcut.toggle_log, label: "Log", keys: "l" }]
+const commands: List<shortcuts.Command<Shortcut>> = Tool.all.map(tool => shortcuts.Command {
+  id: Shortcut.choose(tool),
+  label: label(tool),
+  keys: key_of(tool),
+}) + [shortcuts.Command { id: Shortcut.toggle_log, label: "Log", keys: "l" }]
 
 var listener = shortcuts.Listener()
 

@@ -4,6 +4,7 @@ import ./bay/bay { Bay, tick_seconds }
 import ./bay/shore { Shore }
 import ./bay/swarm { Population }
 import ./bay/water { Stirrer }
+import ./controls { Move }
 import ./visitors/boat { Boat }
 import ./visitors/fish { Fish }
 import ./visitors/hand { Hand, Tool }
@@ -38,12 +39,20 @@ pub fn World.hold(edit self, tool: Tool) { @hand.tool = tool }
 pub fn World.point(edit self, at: Vec2, is_pressed: Bool) {
   // A stroke goes on from where the pointer last was, however far it has jumped.
   from = if @hand.is_pressed { @hand.pointer else at } else { at }
-  if is_pressed and @hand.tool == :sand { @bay.reshape(:heap, from, at) }
-  if is_pressed and @hand.tool == :spade { @bay.reshape(:dig, from, at) }
+  if is_pressed and @hand.tool.earthwork() is some(work) { @bay.reshape(work, from, at) }
   @hand.point(at, is_pressed)
 }
 
 pub fn World.stop_pointing(edit self) { @hand.withdraw() }
+
+pub fn World.follow(edit self, tool: Tool, move: Move) {
+  @hold(tool)
+  match move {
+    :hover(at) => @point(at, false)
+    :drag(at) => @point(at, true)
+    :leave => @stop_pointing()
+  }
+}
 
 pub fn World.tick(edit self) {
   @move_visitors()

@@ -30,6 +30,10 @@ pub data Inlet { width: F32 = 0, widest_gap: Gap? = none, mouth_width: F32, shar
 
 pub fn Inlet.is_closed(self) -> Bool { @width == 0 }
 
+pub fn Inlet.size_in_words(self) -> Text {
+  if @is_closed() { "closed" } else { "{(F64(@width) / F64(chart.cells_per_meter)).to_fixed(1)} m" }
+}
+
 data Crossing { width: F32 = 0, widest_gap: Gap? = none }
 
 // `bank` is where the walker last stood on land.

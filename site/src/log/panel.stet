@@ -1,6 +1,7 @@
 // The log, as the viewer sees it. Nothing here touches the world.
 import icons { Icon }
 import ../gauges
+import ./legend { Legend }
 import ./words
 
 pub var is_open = false
@@ -32,6 +33,7 @@ pub view LogPanel() {
           <Icon name={icons.x}/>
         </button>
       </div>
+      <Legend/>
       <BloomCountdown/>
     </section>
   }

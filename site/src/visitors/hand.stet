@@ -1,11 +1,20 @@
 // The viewer's hand, and whatever is in it. It follows the pointer smoothly.
 import math { tau }
 import shading { Vec2, direction, saturate, vec2 }
+import ../bay/shore { Earthwork }
 import ../bay/water { Stirrer }
 
 pub type Tool = fingers | oar | sand | spade
 
-pub fn Tool.moves_earth(self) -> Bool { self is :sand | :spade }
+pub fn Tool.earthwork(self) -> Earthwork? {
+  match self {
+    :sand => :heap
+    :spade => :dig
+    :fingers | :oar => none
+  }
+}
+
+pub fn Tool.moves_earth(self) -> Bool { @earthwork() is not none }
 
 // The hand can't push the water faster than this, in cells a second, though it can move faster.
 const hardest_push: F32 = 75
