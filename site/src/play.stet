@@ -35,8 +35,10 @@ pub fn show_on(canvas: HTMLCanvasElement) { @screen = canvas }
 
 pub fn start_new_night() { start_from(Shore()) }
 
+pub fn start_again() { start_from(input.sketch.shore) }
+
 // Ends tonight, and begins a night from this shore as soon as there's a GPU.
-fn start_from(take shore: Shore) {
+pub fn start_from(take shore: Shore) {
   recorder.end_night(Frozen.of(input.sketch.shore))
   input.start_from(shore)
   @nights += 1
@@ -50,7 +52,7 @@ task find_gpu {
       await gpu.lost()
       @has_gpu = none
       recorder.stop_waiting()
-      start_new_night()
+      start_again()
     }
 
     await sleep(2s)

@@ -2,3 +2,4 @@ ul { display: grid; gap: 2px; margin: 0; padding: 0; list-style: none; outline: 
 li { display: flex; align-items: center; gap: 0.4rem; margin: 0; }
 p { flex: 1; margin: 0; }
 .tonight p { font-weight: 600; color: white; }
+button { flex: none; padding-inline: 0.45rem; font-size: 0.9em; }
