@@ -3,3 +3,7 @@ li { display: flex; align-items: center; gap: 0.4rem; margin: 0; }
 p { flex: 1; margin: 0; }
 .tonight p { font-weight: 600; color: white; }
 button { flex: none; padding-inline: 0.45rem; font-size: 0.9em; }
+
+li::before { content: ""; flex: none; width: 0.9rem; border-top: 2px solid var(--line); }
+.tonight::before { border-top-width: 4px; }
+.untouched::before { border-top-style: dashed; }

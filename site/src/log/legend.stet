@@ -17,7 +17,7 @@ pub view Legend() {
       />
     </li>
     for night in recorder.past {
-      <li>
+      <li class="past-{night.number % 3}">
         <Night
           said={words.night_at("Night {night.number}", night.readings, @seconds)}
           on.start={play.start_from(night.shore.value)}

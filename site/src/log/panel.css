@@ -33,6 +33,13 @@
 h2 { margin: 0; font-size: 1em; font-weight: 600; }
 .countdown { margin: 0; color: #8eeaff; }
 
+/* The chart and the legend share these. A past night keeps its color as it moves down the list. */
+.log :global(.tonight) { --line: #8eeaff; }
+.log :global(.past-0) { --line: #a99bf0; }
+.log :global(.past-1) { --line: #d9a850; }
+.log :global(.past-2) { --line: #d9759c; }
+.log :global(.untouched) { --line: #91a7bf; }
+
 /* In a tall window the inlet is at the bottom. */
 @media (orientation: portrait) {
   .log { max-height: 75%; }

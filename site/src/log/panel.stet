@@ -1,6 +1,7 @@
 // The log, as the viewer sees it. Nothing here touches the world.
 import icons { Icon }
 import ../gauges
+import ./graph { Graph }
 import ./legend { Legend }
 import ./words
 
@@ -33,6 +34,7 @@ pub view LogPanel() {
           <Icon name={icons.x}/>
         </button>
       </div>
+      <Graph/>
       <Legend/>
       <BloomCountdown/>
     </section>

@@ -1,7 +1,7 @@
 // Where things go on the log's chart. A line is a share for each reading since dusk, in tenths of a
 // percent.
 import ../bay/blooms { Bloom }
-import ./readings { seconds_per_reading }
+import ./readings { Reading, seconds_per_reading }
 import ./untouched
 
 // The edges of the part that the lines are drawn in, in the picture's units.
@@ -86,6 +86,19 @@ pub fn Plot.points(self, line: [Int]) -> List<(F64, F64)> {
   }
 
   drawn.map(k => (@x(k * seconds_per_reading), @y(line[k])))
+}
+
+// Changes of the inlet that fall in one column share a mark.
+pub fn Plot.marks(self, changes: [Reading]) -> List<Reading> {
+  column_seconds = @readings_per_column() * seconds_per_reading
+  var marks = List<Reading>()
+  for change in changes {
+    if marks.last().map(mark => mark.seconds / column_seconds) != change.seconds / column_seconds {
+      marks.push(change)
+    }
+  }
+
+  marks
 }
 
 // The last may be cut short by the end of the axis.

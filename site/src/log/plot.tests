@@ -1,3 +1,5 @@
+import ./helpers { reading }
+
 fn flat(seconds: Int) -> List<Int> { List.filled(seconds / 5 + 1, 1000) }
 
 test "the time axis is at least two minutes, and fits the longest night" {
@@ -43,4 +45,10 @@ test "a short night has a point for every reading, and one of eight hours has on
 
   long = List.filled_by(8 * 720 + 1, k => 800 + k % 12 * 10)
   expect 500 < Plot.fitting([long]).points(long).size <= 2 * columns + 2
+}
+
+test "each change of the inlet has a mark, unless a long night puts it on top of another" {
+  changes = [5, 10, 15, 600].map(seconds => reading(seconds))
+  expect Plot.fitting([flat(780)]).marks(changes) == changes
+  expect Plot.fitting([flat(8 * 3600)]).marks(changes) == [reading(5), reading(600)]
 }

@@ -28,6 +28,7 @@ test "the log reads while it's closed, and compares tonight with the night befor
   }
 
   expect legend(tab)[0] == "Tonight (inlet closed): 100.0% at 0:20"
+  expect tab.name_of(css(".mark")) == "Inlet closed at 0:05"
 }
 
 test "the readings are the same with the log open from dusk, at four frames a second" {
