@@ -57,7 +57,7 @@ view Backdrop(fitted: Plot) {
 }
 
 view Key() {
-  <text class="upright" transform="translate(9 56) rotate(-90)">"Share of dusk's"</text>
+  <text class="upright" transform="translate(9 56) rotate(-90)">"Of those at dusk"</text>
   <text x={left} y="133">"Time since dusk"</text>
   <rect class="bloom-key" x="216" y="125" width="9" height="9"/>
   <text x="229" y="133">"Bloom"</text>

@@ -4,6 +4,8 @@
   grid-area: 2 / 1;
   align-self: start;
   display: grid;
+  grid-template-columns: minmax(0, 1fr);
+  grid-auto-rows: max-content;
   gap: 0.4rem;
   width: min(27rem, 100% - 1.2rem);
   max-height: calc(100% - 0.6rem);
@@ -16,6 +18,7 @@
   color: #d9e8f6;
   background: #040b19;
   outline: none;
+  scrollbar-width: thin;
 }
 
 .heading {

@@ -3,6 +3,7 @@ import icons { Icon }
 import ../gauges
 import ./graph { Graph }
 import ./legend { Legend }
+import ./minutes { Minutes }
 import ./words
 
 pub var is_open = false
@@ -37,6 +38,7 @@ pub view LogPanel() {
       <Graph/>
       <Legend/>
       <BloomCountdown/>
+      <Minutes/>
     </section>
   }
 }
