@@ -1,7 +1,7 @@
 // Where the page's panels and words lie over the picture, in windows of each size.
 import test_tabs { BoundingBox, BrowserTab, css }
 import ./play { Opening }
-import ./tabs { draw_wall, in_a_bloom, open_bay, pass_time }
+import ./tabs { draw_sandbar, draw_wall, in_a_bloom, inlet_said, legend, open_bay, pass_time }
 
 with test_tabs
 with Opening = in_a_bloom
@@ -20,7 +20,7 @@ fn lights_in(width: Int, height: Int) -> List<BoundingBox> {
 
 fn expect_lights_clear(tab: BrowserTab, width: Int, height: Int) {
   tab.resize(width, height)
-  covers = tab.bounding_boxes(css("header > *, footer > *, [role=tooltip]"))
+  covers = tab.bounding_boxes(css("header > *, footer > *, [role=tooltip], #log"))
   hidden = lights_in(width, height).filter(light => covers.any(cover => cover.overlaps(light)))
   expect (width, height, hidden) == (width, height, [])
 }
@@ -110,5 +110,107 @@ test "no button's tooltip covers a light on the smallest phone" {
       expect tab.is_visible(css("[role=tooltip]"))
       expect_lights_clear(tab, width, height)
     }
+  }
+}
+
+// Each night here has begun well after 0:10, so it's kept.
+fn keep_three_nights(tab: BrowserTab) {
+  for _ in 0..3 {
+    tab.click("New night")
+    pass_time(tab, 50ms)
+  }
+}
+
+fn expect_log_to_fit(tab: BrowserTab, width: Int, height: Int) {
+  tab.resize(width, height)
+  window = BoundingBox { x: 0, y: 0, width: F64(width), height: F64(height) }
+  log = tab.bounding_box(css("#log"))
+  expect (width, height, is_within(log, window) and log.height > 200) == (width, height, true)
+  expect not tab.overflows_horizontally(css("#log, .minutes, .minutes :is(th, td), .legend li"))
+  expect not log.overlaps(tab.bounding_box(css(".tray")))
+}
+
+test "from 960 by 540 up, the open log leaves the gauges, the tools and the lights clear" {
+  set_time_limit(24m)
+  tab = open_with_sand()
+  keep_three_nights(tab)
+  draw_wall(tab, 208)
+  tab.press("l")
+  expect legend(tab).size == 5 and tab.has_text(css(".tides"), "24% left outside")
+  for width in [960, 1152, 2560] {
+    for height in [540, 545, 648, 960, 961, 1153, 1400, 2600] {
+      expect_log_to_fit(tab, width, height)
+      expect_lights_clear(tab, width, height)
+      log = tab.bounding_box(css("#log"))
+      expect not tab.bounding_boxes(css("header > *, footer > *")).any(part => part.overlaps(log))
+    }
+  }
+}
+
+test "with the log open, a sandbar from the red light to the green one closes the inlet" {
+  set_time_limit(24m)
+  tab = open_bay()
+  keep_three_nights(tab)
+  tab.press("l")
+  for (width, height) in [(960, 540), (1152, 648)] {
+    tab.resize(width, height)
+    tab.click("New night")
+    pass_time(tab, 50ms)
+    expect inlet_said(tab) == "Inlet 21.5 m" and legend(tab).size == 5
+    draw_sandbar(tab, [(286.5, 64.5), (288.5, 152.5)])
+    expect inlet_said(tab) == "Inlet closed"
+  }
+}
+
+// The part of the log that its heading doesn't cover.
+fn is_in_view(tab: BrowserTab, target: Str) -> Bool {
+  (log, heading) = (tab.bounding_box(css("#log")), tab.bounding_box(css(".heading")))
+  part = tab.bounding_box(target)
+  is_within(part, log) and not part.overlaps(heading)
+}
+
+fn legend_line(number: Int) -> Text { css(".legend li:nth-of-type({number})") }
+
+fn legend_button(number: Int) -> Text { css(".legend li:nth-of-type({number}) button") }
+
+test "on the smallest phone, all of the legend can be reached by touch and by Tab" {
+  set_time_limit(24m)
+  tab = open_bay(has_touch: true)
+  keep_three_nights(tab)
+  for (width, height) in [(568, 320), (320, 568)] {
+    tab.resize(width, height)
+    window = BoundingBox { x: 0, y: 0, width: F64(width), height: F64(height) }
+    expect tab.bounding_boxes(css("button")).all(button => is_within(button, window))
+    tab.tap("Log")
+    expect_log_to_fit(tab, width, height)
+    for number in 1..=5 {
+      for _ in 0..8 {
+        if is_in_view(tab, legend_line(number)) { break }
+        tab.finger_down(css("#log"), 100, 120)
+        tab.finger_move(css("#log"), 100, 60)
+        tab.finger_up()
+      }
+
+      expect (width, number, is_in_view(tab, legend_line(number))) == (width, number, true)
+    }
+
+    tab.tap(legend_button(4))
+    pass_time(tab, 50ms)
+    expect legend(tab)[1].starts_with(if width == 568 { "Night 4" } else { "Night 5" })
+    tab.tap("Close the log")
+    expect not tab.is_visible(css("#log"))
+
+    tab.press_in("Log", "enter")
+    tab.press("tab")
+    for number in 1..=4 {
+      tab.press("tab")
+      expect tab.is_focused(legend_button(number)) and is_in_view(tab, legend_line(number))
+    }
+
+    // The untouched line has no button, so it has to come into view with the last night's.
+    expect is_in_view(tab, legend_line(5))
+    tab.press("tab")
+    expect tab.is_focused(css(".minutes"))
+    tab.press("escape")
   }
 }

@@ -12,7 +12,7 @@
   margin: 0.3rem 0.6rem;
   padding: 0 0.7rem 0.6rem;
   overflow-y: auto;
-  scroll-padding-block: 3rem 0.6rem;
+  scroll-padding-block: 3rem;
   font-size: 0.85rem;
   font-variant-numeric: tabular-nums;
   color: #d9e8f6;
@@ -49,6 +49,6 @@ h2 { margin: 0; font-size: 1em; font-weight: 600; }
 }
 
 /* A small window has no room to spare, so there it covers the gauges too. */
-@media (width < 960px) and (height < 540px), (width < 704px) {
+@media (width < 704px), (height < 540px) {
   .log { grid-row: 1 / 3; max-height: calc(100% - 0.6rem); }
 }
