@@ -4,7 +4,7 @@
 :root { --font-size: 14px; }
 html, body { height: 100%; overflow: hidden; background: #030a18; user-select: none; }
 /* The gauges, the log and the tools each have a row, over the canvas. */
-main { position: fixed; inset: 0; display: grid; grid-template: auto minmax(0, 1fr) auto / minmax(0, 1fr); }
+main { position: fixed; inset: 0; display: grid; grid-template: auto minmax(0, 1fr) auto / minmax(0, 1fr); background: none; }
 canvas { position: fixed; inset: 0; width: 100%; height: 100%; touch-action: none; cursor: crosshair; outline: none; }
 canvas.focus-ring { outline: 3px solid #8fe3ff; outline-offset: -3px; }
 .alert { position: fixed; top: 45%; left: 50%; translate: -50%; }
