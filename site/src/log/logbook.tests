@@ -28,3 +28,10 @@ test "the newest three nights stay, and keep their numbers" {
   expect numbers_in(book) == [5, 4, 3]
   expect book.past.map(night => night.readings.seconds()) == [30, 25, 20]
 }
+
+test "a night of eight hours keeps every reading, and has a row for every minute" {
+  var book = Logbook()
+  pass_night(edit book, 8 * 3600, Shore())
+  expect book.past[0].readings.all == still_night(8 * 3600)
+  expect book.past[0].readings.minutes().size == 480
+}

@@ -77,6 +77,20 @@ test "pressing on the log moves no sand, and opening and closing it doesn't brea
   expect inlet_said(tab) == "Inlet closed"
 }
 
+test "a drag goes on when the log opens under the pointer" {
+  set_time_limit(12m)
+  tab = open_bay()
+  tab.press("3")
+  point_at(tab, 100, 50)
+  tab.pointer_down()
+  tab.press("l")
+  pass_time(tab, 50ms)
+  for (x, y) in [(110.0, 50.0), (288.0, 40.0), (288.0, 180.0)] { point_at(tab, x, y) }
+  tab.pointer_up()
+  pass_time(tab, 300ms)
+  expect is_shown(tab) and inlet_said(tab).starts_with("Inlet closed")
+}
+
 fn bloom_words(tab: BrowserTab) -> (List<Text>, Bool) {
   (tab.texts(css(".countdown")), tab.has_text(css("header"), "A bloom"))
 }
