@@ -41,6 +41,9 @@ action fetch_census(take batches: gpu.Buffer<Census>) {
   @census = Census.total(await batches.read())
 }
 
+// A count that goes with the GPU never comes, and would hold up all of the later ones.
+pub fn stop_waiting() { fetch_census.stop() }
+
 fn percent(part: Int, whole: Int) -> F64 { 100.0 * F64(part) / F64(max(whole, 1)) }
 
 table bloom_notice(is_closed: Bool) -> Str {

@@ -51,6 +51,7 @@ task find_gpu {
     if @has_gpu == true {
       await gpu.lost()
       @has_gpu = none
+      gauges.stop_waiting()
       recorder.stop_waiting()
       start_again()
     }
