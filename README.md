@@ -25,7 +25,7 @@ The Log button and L open and close it, and Escape closes it. It starts closed, 
 - **The table** has a row for each whole minute of tonight, newest first. Those in the bay a minute before, plus in, minus out, are those in the bay now.
 - **Past nights.** A night that ends is kept if it has a reading at 0:10. The newest three stay. They're numbered from 1 as they're kept, and a reload forgets them.
 - **Start from this shore** ends tonight, and begins a night with that sand and those channels as they were last left. It's as if they were drawn in an instant at dusk, so every night begins with the same plankton. If the browser takes its GPU away, the night ends, and the next starts from its shore.
-- **Room.** From 960×540 up, the open log leaves the gauges, the tools and both lights of the untouched inlet clear. In a smaller window it may cover the bay, and scrolls.
+- **Room.** From 960×540 up, the open log leaves the gauges, the tools and both lights of the untouched inlet clear. In a smaller window it may cover the bay and the gauges. It scrolls wherever it doesn't fit.
 
 ## What the owner has decided
 
@@ -92,6 +92,12 @@ These are proved. The first four are of the same whole-number code that the GPU 
   - Which sand counts as watertight, adding up the share that's reached, and what the page then says and lights, are only tested.
 - **No tool stays pressed after the viewer has let go.** A free tool is pressed by a pointer or Space going down, and by nothing else. It's lifted when that one comes up, and a loss of focus lets go of Space and the arrows. Each change gives a move that says whether it's pressed.
   - It's only tested that the browser's events reach this rule, and that its moves reach the world.
+- **A night's readings have no gaps, and never change.** From dusk to the latest there's exactly one for every five seconds, and a new one leaves the others as they were. A reading has as many in the bay as the census that it's made from, and its share is the nearest tenth of a percent.
+  - It's only tested that the census is taken on the right tick, and that a count which comes late or out of turn still reaches its own night.
+- **The table's rows add up.** There's one for each whole minute, newest first, with the crossings between that minute's first reading and its last. Those in the bay a minute before, plus in, minus out, are those in the bay now.
+  - Showing the rows is only tested.
+- **The right nights are kept.** A night that ends is kept just if it has reached 0:10, with its readings and the shore that it's handed. The newest three stay unchanged, and no number is used twice.
+  - It's only tested that this shore is the one that the viewer left, and that a night begins from it with the usual plankton.
 
 These are only tested.
 
@@ -103,11 +109,12 @@ These are only tested.
 - That an oar's eddies go dark and wind in a thin blue filament, both in the water and in the picture. That's for one stroke.
 - That a stroke keeps its tool and its night, even if frames are slow.
 - That a stroke by keyboard moves the same sand as by pointer, and that the arrows keep their speed, their directions and to the chart.
-- That nothing covers the lights. That's tried in about 250 sizes of window, with and without a touch screen.
+- That nothing covers the lights. That's tried in about 250 sizes of window, with and without a touch screen, and in 24 with the log open.
+- The log's chart, legend and countdown, its keys, and that looking at it changes neither the shares nor a stroke.
 - The blooms, their notice and the help, the inlet's width, and how the boat and the animals move.
 - The figures on the page, and the picture. Tests look in it for the water, sand, trees, wakes, hand, oar, boat, animals, beacons, fireflies, census line and moon.
 
-The page has only run on a software GPU, so its frame rate on a real one hasn't been measured.
+The page has only run on a software GPU, so its frame rate on a real one hasn't been measured. With four made-up nights of eight hours in the open log, a development build took up to 9 ms for a reading, 18 for one that added a row, and 60 to open the log.
 
 ## Where the brief was silent
 
@@ -115,6 +122,11 @@ The page has only run on a software GPU, so its frame rate on a real one hasn't 
 - Plankton are never born and never die. Those that drift out of the picture wait at sea until they're brought back. They go on resting there, and nothing sets them off.
 - The beacons mark the widest gap on the narrowest crossing near the census line.
 - Whichever of the pointer and Space presses the tool first has it until it lets go. Opening the browser's menu or leaving the window lifts it, since the page can't hear what's released there.
+- For the chart's marks, the inlet differs when the legend's words for it do. So moving a gap, or changing what a closed inlet leaves outside, makes no mark.
+- The axes end at round figures. Past 25 minutes, a line is drawn through the lowest and highest reading in each pixel or so, and marks that close are merged. Every reading is still kept.
+- Until tonight has a reading, as while the GPU is away, its line says "no reading yet", and the others are given at 0:00.
+- A night that ends while a slow GPU is still counting is listed once those counts come. If the GPU is lost first, the night's readings end before the first one that went with it.
+- Opening the log leaves the focus where it is, so that a stroke by keyboard goes on. It comes after the Log button in Tab's order.
 
 ## The code
 
@@ -126,15 +138,17 @@ It's all in site/src. Start with world.stet.
 | bay/ | The simulation: the shore and the tide on the CPU, and the water and the plankton on the GPU |
 | visitors/ | Whatever stirs the water |
 | scene/ | The shaders. There are no images or meshes |
-| app, play, pace, input, controls, toolbar, gauges | The page |
+| log/ | The log: the proved readings and logbook, the recorder that fills them, and the panel that shows them |
+| app, play, pace, input, controls, sketch, toolbar, gauges | The page |
 
-`stet prove` checks the proofs. `stet test` takes about twenty minutes, since the page's tests draw in software.
+`stet prove` checks the proofs. `stet test` takes about half an hour, since the page's tests draw in software.
 
-The two checks in slow/ stand apart from those. Each runs the whole world for twelve minutes, which takes five to ten for each inlet on four cores. Run them after any change to the tide, the currents, the blooms or the spade's reach.
+The three checks in slow/ stand apart from those. Each runs the whole world for twelve minutes, which takes five to ten for each inlet on four cores. Run them after any change to the tide, the currents, the blooms or the spade's reach.
 
     stet build slow/narrowing_pays.stet -o tmp/pays && tmp/pays
     stet build slow/narrowing_never_hurts.stet -o tmp/hurts && tmp/hurts north 32 21.5 6
+    stet build slow/untouched_line.stet -o tmp/line && tmp/line
 
-The first tries six inlets in the middle of the mouth. The second takes `north`, `middle` or `south` and any widths, and checks the two-point rule, the 95% and how dug mouths end. Widths over 21.5 m are dug, up to 42 m in the middle or 32 m from a bank, and the untouched inlet is then run too.
+The first tries six inlets in the middle of the mouth. The second takes `north`, `middle` or `south` and any widths, and checks the two-point rule, the 95% and how dug mouths end. Widths over 21.5 m are dug, up to 42 m in the middle or 32 m from a bank, and the untouched inlet is then run too. The third checks each reading of the log's dashed line to 0.2 points, with all 400,000 plankton, and prints the figures to paste in if it has moved. The visitors stir that night, so run it after a change to them too.
 
-The page uses Stet's look, icons, shortcuts and tooltips. The arrows and Space don't go through shortcuts, which hears presses and not how long a key is held. It leaves out toasts, since the notice of a bloom has to last as long as the bloom does, by the world's clock. It leaves out dialog too, since one line of help for each tool is enough.
+The page uses Stet's look, icons, shortcuts, tooltips and data_table. The arrows and Space don't go through shortcuts, which hears presses and not how long a key is held. Nor does Escape, which a tooltip would take first. It leaves out toasts, since the notice of a bloom has to last as long as the bloom does, by the world's clock. It leaves out dialog too, since one line of help for each tool is enough, and a dialog is modal, which would stop you from drawing while the log is open. The log isn't one of panes either, since it lies over the picture and doesn't resize it. Stet has no part for charts, so that's plain SVG.
