@@ -5,6 +5,7 @@ A moonlit bay, seen from above and drawn by WebGPU. Its 400,000 plankton drift w
     stet run    # serves it at http://127.0.0.1:8080, for a browser that has WebGPU
 
 - **Hand** and **Oar** (keys 1 and 2). Drag to stir, or tap to splash. The fish scatter, and if you hold still the ray comes to look.
+- **Knock** on the boat (key K, or tap it with Hand or Oar), and [a ring of light](#knocking) runs out across the bay.
 - **Sand** and **Spade** (3 and 4). Draw the inlet, or any other sandbar or channel. A tide comes every minute, and each ebb takes plankton out to sea. A narrow inlet holds the tide back.
 - **Without a pointer,** Tab to the water, which gets a ring and a line of help. Held arrow keys move the tool 10 m a second, in the screen's directions and never off the chart, and holding Space presses it. It starts where the pointer last was, or else in the middle of the bay. Losing the focus lifts it and stops it.
 - Every other tide, a bloom brings lost plankton back down the coast. Even a narrow inlet can let some of it in. If yours is closed, the bloom's notice and Sand's help say so, and that the spade reopens it.
@@ -12,7 +13,14 @@ A moonlit bay, seen from above and drawn by WebGPU. Its 400,000 plankton drift w
 - **New night** starts again, from the untouched shore.
 - **Log** (key L) shows whether your inlet helped, and lets you [try a shore again](#the-log).
 
-From 568×320 up, and upright from 320×568, nothing covers either light of the untouched inlet. On a sideways phone the title goes, and the gauges keep every figure within the top fifth of the window.
+From 568×320 up, and upright from 320×568, nothing covers either light of the untouched inlet. On a sideways phone the title goes, and the gauges keep every figure within the top fifth of the window. Where the gauges' sum takes two lines, each sign stays with its figure. Tooltips are dark, like the panels.
+
+## Knocking
+
+- **What knocks.** K does, whatever the tool, and with the log open or closed. So does pressing Hand or Oar within 3 m of the rowboat's middle, by pointer, finger or Space, and that press still splashes and stirs. Every press is a knock, but holding one doesn't repeat it. Dragging over the boat doesn't knock, and Sand and Spade never do.
+- **The ripple.** Each knock sends exactly one, in its own night, however slow the frames. It's round, and starts where the boat was. It spreads 15 m a second by the night's clock, and dies out at 30 m or when its night ends. Land doesn't stop it.
+- **It lights the plankton by shear,** as everything else does. The water in a ripple rocks out and back, hard enough to set off any that are ready. Those that are resting stay dark.
+- **It carries nothing away.** A knock moves no sand, and its ripple no plankton. A night without one is just as it was.
 
 ## The log
 
@@ -22,7 +30,7 @@ The Log button and L open and close it, and Escape closes it. It starts closed, 
 - **The chart** draws each night's share, on axes that fit every night and at least two minutes. Blooms are shaded, and a mark shows where tonight's inlet differs from the reading before.
 - **The dashed line is only a guide.** It's the first twelve minutes of one untouched night, measured beforehand. Yours can stray from it by a few points, if you stir the water or your GPU rounds differently.
 - **The legend** gives every line at the time of tonight's latest reading, or at its last if it ends sooner. Each night's inlet is the one in its last reading. Below it is the time to the next bloom, or what's left of this one.
-- **The table** has a row for each whole minute of tonight, newest first. Those in the bay a minute before, plus in, minus out, are those in the bay now.
+- **The table** has a row for each whole minute of tonight, newest first. Those in the bay a minute before, plus in, minus out, are those in the bay now. Until the first row, one plain line under the headings says when it comes. At 960×540 that shows without scrolling, even with three past nights.
 - **Past nights.** A night that ends is kept if it has a reading at 0:10. The newest three stay. They're numbered from 1 as they're kept, and a reload forgets them.
 - **Start from this shore** ends tonight, and begins a night with that sand and those channels as they were last left. It's as if they were drawn in an instant at dusk, so every night begins with the same plankton. If the browser takes its GPU away, the night ends, and the next starts from its shore.
 - **Room.** From 960×540 up, the open log leaves the gauges, the tools and both lights of the untouched inlet clear. In a smaller window it may cover the bay and the gauges. It scrolls wherever it doesn't fit.
