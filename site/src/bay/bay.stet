@@ -3,6 +3,7 @@ import gpu
 import shading { Vec2 }
 import ./blooms
 import ./inlet { Inlet }
+import ./ripples { Ripples }
 import ./shore { Earthwork, Shore }
 import ./swarm { Population, Swarm }
 import ./tide { Tide }
@@ -21,6 +22,7 @@ pub type Bay {
   pub readonly tide: Tide,
   pub readonly water: Water,
   pub readonly swarm: Swarm,
+  pub readonly ripples: Ripples = Ripples(),
   pub readonly ticks: Int = 0,
 }
 
@@ -53,6 +55,8 @@ fn Bay.survey(edit self) {
   @water.survey(@shore)
 }
 
+pub fn Bay.send_ripple(edit self, center: Vec2) { @ripples.send_from(center) }
+
 // Moves the clock and the tide on, and leaves the water and the plankton as they are.
 pub fn Bay.pass_tide(edit self, seconds: Int) {
   for _ in 0..seconds * ticks_per_second {
@@ -64,7 +68,8 @@ pub fn Bay.pass_tide(edit self, seconds: Int) {
 pub fn Bay.tick(edit self, stirrers: [Stirrer]) {
   @ticks += 1
   @tide.step(tick_seconds)
-  @water.step(@tide, gpu.Buffer.of(stirrers), @time(), tick_seconds)
+  @ripples.spread()
+  @water.step(@tide, gpu.Buffer.of(stirrers), gpu.Buffer.of(@ripples.all), @time(), tick_seconds)
   homecoming = if @has_bloom() { homecoming_in_a_bloom } else { usual_homecoming }
   @swarm.step(@water, homecoming, @ticks, tick_seconds)
 }

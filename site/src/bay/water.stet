@@ -6,6 +6,7 @@ import ../rules/chart { columns, inlet_column, rows }
 import ../rules/shear { Flow, Speed, speed_scale, top_speed }
 import ./currents { Currents, carried }
 import ./pressure { Pressure }
+import ./ripples { Ripple }
 import ./shapes { center_of, distance_to_stroke, world_size }
 import ./shore { Ground, Shore }
 import ./tide { Tide, plot_of }
@@ -23,7 +24,7 @@ const firmest_grip: F32 = 0.5
 pub data Stirrer { from: Vec2, to: Vec2, radius: F32, velocity: Vec2 }
 
 // `gaps` says how open each cell's west and north sides are, from 0 on land to 1. `flows` is the
-// currents in whole numbers, as the plankton's rules take them.
+// currents and any ripples, in whole numbers, as the plankton's rules take them.
 pub type Water {
   pub readonly ground: Grid<Ground>,
   pub readonly currents: Currents,
@@ -60,7 +61,14 @@ pub fn Water.survey(edit self, shore: Shore) {
   })
 }
 
-pub fn Water.step(edit self, tide: Tide, stirrers: gpu.Buffer<Stirrer>, time: F32, seconds: F32) {
+pub fn Water.step(
+  edit self,
+  tide: Tide,
+  stirrers: gpu.Buffer<Stirrer>,
+  ripples: gpu.Buffer<Ripple>,
+  time: F32,
+  seconds: F32,
+) {
   sea_column = F32(inlet_column) - tide.sea_reach
   @pushed.update((x, y, edit velocity) => {
     at = center_of(x, y)
@@ -75,7 +83,8 @@ pub fn Water.step(edit self, tide: Tide, stirrers: gpu.Buffer<Stirrer>, time: F3
 
   @make_room(gpu.Buffer.of(tide.rises()))
   @flows.update((x, y, edit flow) => {
-    middle = (@currents.at(x, y) + vec2(@currents.at(x + 1, y).x, @currents.at(x, y + 1).y)) / 2
+    var middle = (@currents.at(x, y) + vec2(@currents.at(x + 1, y).x, @currents.at(x, y + 1).y)) / 2
+    for ripple in ripples.items() { middle += ripple.velocity_at(center_of(x, y)) }
     flow = Flow { east: whole_speed(middle.x), south: whole_speed(middle.y) }
   })
 }

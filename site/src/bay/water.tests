@@ -7,7 +7,7 @@ fn water_after(ticks: Int, shore: Shore, stirrers: [Stirrer]) -> Water {
   var water = Water(shore), tide = Tide(shore)
   for _ in 0..ticks {
     tide.step(tick)
-    water.step(tide, gpu.Buffer.of(stirrers), 0, tick)
+    water.step(tide, gpu.Buffer.of(stirrers), gpu.Buffer.of([]), 0, tick)
   }
 
   water
@@ -70,7 +70,7 @@ test "the water calms down after wild digging, heaping and stirring, even at the
     }
 
     tide.step(tick)
-    water.step(tide, gpu.Buffer.of(stirrers), 0, tick)
+    water.step(tide, gpu.Buffer.of(stirrers), gpu.Buffer.of([]), 0, tick)
     expect is_slower_than(water, 400)
   }
 
