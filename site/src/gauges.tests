@@ -4,15 +4,10 @@ import ./bay/helpers { share_open_to_the_sea, shore_with_bar }
 import ./play { Opening }
 import ./tabs {
   Later, in_a_bloom, color_at, drag_along, draw_a_frame, inlet_said, draw_sandbar, draw_wall,
-  lights_shown, open_bay, pass_time,
+  lights_shown, numbers_in, open_bay, pass_time,
 }
 
 with test_tabs
-
-fn numbers_in(tab: BrowserTab, selector: Str) -> List<Int> {
-  text = tab.texts(css(selector)).join(" ").replace(",", "")
-  text.split(' ').list().filter_map(word => word.to_int())
-}
 
 test "the figures on the page add up while plankton flash, rest and cross the inlet" {
   set_time_limit(12m)

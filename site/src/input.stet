@@ -14,6 +14,7 @@ pub var shows_dark_plankton = false
 
 // Each move has the tool that it was made with, since another may be chosen before the next frame.
 var moves: List<(Tool, Move)> = []
+var knocks = 0
 pub var sketch = Sketch(Shore())
 
 var viewer = Controls()
@@ -93,12 +94,18 @@ fn record(made: Move?) {
   }
 }
 
-// Any moves that are still waiting were meant for the night before.
-pub fn start_from(take shore: Shore) { (@moves, @sketch) = ([], Sketch(shore)) }
+// Like a move, a knock needs a world to take it.
+pub fn knock() {
+  if play.has_gpu == true { @knocks += 1 }
+}
+
+// Any moves and knocks that are still waiting were meant for the night before.
+pub fn start_from(take shore: Shore) { (@moves, @knocks, @sketch) = ([], 0, Sketch(shore)) }
 
 pub fn pass_to(edit world: World, now: F64) {
   steer(now)
   for (held, move) in replace(edit @moves, []) { world.follow(held, move) }
+  for _ in 0..replace(edit @knocks, 0) { world.knock() }
   world.hold(@tool)
   world.shows_dark_plankton = @shows_dark_plankton
 }

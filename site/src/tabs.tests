@@ -77,6 +77,11 @@ pub fn draw_wall(tab: BrowserTab, column: F64) {
   draw_sandbar(tab, [(column, 12.0), (column, 204.0)])
 }
 
+pub fn numbers_in(tab: BrowserTab, selector: Str) -> List<Int> {
+  text = tab.texts(css(selector)).join(" ").replace(",", "")
+  text.split(' ').list().filter_map(word => word.to_int())
+}
+
 pub fn inlet_said(tab: BrowserTab) -> Text {
   [line] = tab.texts(css(".tides p")) else panic("there's one reading")
   line.cut_text(" · ").1 else panic("the tide comes first")

@@ -26,13 +26,18 @@ pub const keys_hint = "Arrows move the tool, and Space presses it."
 
 fn key_of(tool: Tool) -> Text { "{Int(tool) + 1}" }
 
-type Shortcut = choose(Tool) | toggle_log
+type Shortcut = choose(Tool) | toggle_log | knock
 
-const commands: List<shortcuts.Command<Shortcut>> = Tool.all.map(tool => shortcuts.Command {
+const tool_commands: List<shortcuts.Command<Shortcut>> = Tool.all.map(tool => shortcuts.Command {
   id: Shortcut.choose(tool),
   label: label(tool),
   keys: key_of(tool),
-}) + [shortcuts.Command { id: Shortcut.toggle_log, label: "Log", keys: "l" }]
+})
+
+const commands: List<shortcuts.Command<Shortcut>> = tool_commands + [
+  shortcuts.Command { id: Shortcut.toggle_log, label: "Log", keys: "l" },
+  shortcuts.Command { id: Shortcut.knock, label: "Knock", keys: "k" },
+]
 
 var listener = shortcuts.Listener()
 
@@ -41,6 +46,7 @@ pub fn press_key(event: KeyEvent) {
   match shortcut {
     :choose(tool) => input.choose(tool)
     :toggle_log => if not event.repeat { panel.toggle() }
+    :knock => if not event.repeat { input.knock() }
   }
 }
 

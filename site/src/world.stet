@@ -45,6 +45,8 @@ pub fn World.point(edit self, at: Vec2, is_pressed: Bool) {
 
 pub fn World.stop_pointing(edit self) { @hand.withdraw() }
 
+pub fn World.knock(edit self) { @bay.send_ripple(@boat.hull.at) }
+
 pub fn World.follow(edit self, tool: Tool, move: Move) {
   @hold(tool)
   match move {
