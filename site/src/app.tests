@@ -34,7 +34,7 @@ test "a tool is chosen by its button or its key" {
   expect tab.texts(css("[aria-pressed=true]")) == ["Oar"]
   expect tab.is_visible("Pull a short stroke, and watch its eddies wander.")
   tab.press("1")
-  expect tab.is_visible("Drag to trail your fingers through the water.")
+  expect tab.is_visible("Drag to trail your fingers through the water, or tap the boat.")
 }
 
 test "the hand, and then the oar, is drawn at the pointer" {

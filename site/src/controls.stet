@@ -30,7 +30,8 @@ pub type Act =
   | blur
   | let_go
 
-pub type Move = hover(Vec2) | drag(Vec2) | leave
+// A stroke begins with a `press`. One that's held into a new night has only drags there.
+pub type Move = hover(Vec2) | press(Vec2) | drag(Vec2) | leave
 
 type Presser = pointer(Int) | space
 
@@ -55,7 +56,7 @@ pub fn Controls.new() -> Controls { Controls {} }
 pub fn Controls.follow(edit self, act: Act) -> Move? {
   // The world's tool is pressed exactly when this one is.
   claim match result {
-    some(:drag(_)) => @presser is not none
+    some(:press(_) | :drag(_)) => @presser is not none
     some(_) => @presser is none
     none => @presser == old @presser
   }
@@ -80,7 +81,11 @@ pub fn Controls.follow(edit self, act: Act) -> Move? {
     @presser is not none
   }
 
+  // Each press is reported once, as it goes down, and never again while it's held.
+  claim (result is some(:press(_))) == (old @presser is none and @presser is not none)
+
   if @ignores(act) { return none }
+  was_free = @presser is none
   match act {
     :pointer_down(id, at) => (@at, @presser, @arrows, @is_on_keys) = (at, :pointer(id), [], false)
     :pointer_move(_, at) => @at = at
@@ -106,7 +111,7 @@ pub fn Controls.follow(edit self, act: Act) -> Move? {
     :let_go => (@presser, @arrows) = (none, [])
   }
 
-  @latest_move()
+  if was_free and @presser is not none { :press(@at) } else { @latest_move() }
 }
 
 // A second finger is ignored, and so is whichever of the pointer and the keys isn't pressing.
@@ -125,6 +130,7 @@ fn Controls.ignores(self, act: Act) -> Bool {
 pub fn Controls.steer(edit self, now: F64, framing: Framing) -> Move? {
   claim @presser == old @presser
   claim if result is some(move) { (move is :drag(_)) == (@presser is not none) }
+  claim result is not some(:press(_))
 
   seconds = F32(max(now - @steered_until, 0.0) / 1000.0)
   @steered_until = max(now, @steered_until)

@@ -33,7 +33,7 @@ test "the keys take the tool up where the pointer left it, or at the nearest pla
   expect controls.follow(:tab_in) == :hover(vec2(200, 50))
 
   _ = controls.follow(:pointer_move(1, vec2(-30, 250)))
-  expect controls.follow(:key_down(:space)) == :drag(vec2(0, 216))
+  expect controls.follow(:key_down(:space)) == :press(vec2(0, 216))
 }
 
 test "a nudge of the mouse doesn't break a stroke by keyboard, nor a key one by pointer" {
@@ -44,7 +44,7 @@ test "a nudge of the mouse doesn't break a stroke by keyboard, nor a key one by 
   expect controls.follow(:key_up(:space)) == :hover(vec2(144, 108))
 
   _ = controls.follow(:key_down(:left))
-  expect controls.follow(:pointer_down(1, vec2(9, 9))) == :drag(vec2(9, 9))
+  expect controls.follow(:pointer_down(1, vec2(9, 9))) == :press(vec2(9, 9))
   for act in [Act.key_down(:space), :key_up(:space), :key_down(:up), :blur, :pointer_leave(2)] {
     expect controls.follow(act) is none and controls.steer(1000.0, wide) is none
   }
@@ -96,9 +96,9 @@ test "whatever the fingers and keys do, the tool is only pressed or steered by o
       }
     }
 
-    if made is some(move) { is_pressed = move is :drag(_) }
+    if made is some(move) { is_pressed = move is :press(_) | :drag(_) }
     expect not is_pressed or fingers.size > 0 or keys.has(:space)
-    if step is :wait(_) | :press(_) and made is some(:hover(at) | :drag(at)) {
+    if step is :wait(_) | :press(_) and made is some(:hover(at) | :press(at) | :drag(at)) {
       expect keys.size > 0 and 0 <= at.x <= 384 and 0 <= at.y <= 216
     }
   }

@@ -138,3 +138,46 @@ test "a knock while the GPU is away isn't saved for later, and K works from insi
   tab.press_in(css(".minutes"), "k")
   expect has_ripple(tab)
 }
+
+test "a tap on the boat knocks, by pointer, finger or Space" {
+  set_time_limit(24m)
+  tab = open_bay(has_touch: true)
+  for way in ["pointer", "finger", "space"] {
+    tab.click("New night")
+    pass_time(tab, 50ms)
+
+    // This is 2.5 m from where the boat is at dusk.
+    point_at(tab, 70, 118)
+    match way {
+      "pointer" => {
+        tab.pointer_down()
+        tab.pointer_up()
+      }
+      "finger" => {
+        tab.finger_down(css("canvas"), 175, 295)
+        tab.finger_up()
+      }
+      else => tab.press_in(css("canvas"), "space")
+    }
+
+    expect (way, has_ripple(tab)) == (way, true)
+  }
+}
+
+test "a press that's held into a new night doesn't knock again, nor one that changes from Sand" {
+  set_time_limit(24m)
+  tab = open_bay()
+  point_at(tab, 70, 128)
+  tab.pointer_down()
+  tab.press_in("New night", "enter")
+  pass_time(tab, 50ms)
+  point_at(tab, 71, 128)
+  tab.pointer_up()
+
+  tab.press("3")
+  tab.pointer_down()
+  tab.press("1")
+  point_at(tab, 72, 128)
+  tab.pointer_up()
+  expect not has_ripple(tab)
+}

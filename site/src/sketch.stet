@@ -11,7 +11,7 @@ pub fn Sketch.new(take shore: Shore) -> Sketch { Sketch { shore } }
 
 pub fn Sketch.follow(edit self, tool: Tool, move: Move) {
   from = @pressed_at.take()
-  :drag(at) = move else return
+  (:press(at) | :drag(at)) = move else return
   @pressed_at = at
   if tool.earthwork() is some(work) { @shore.reshape(work, from else at, at) }
 }

@@ -15,7 +15,7 @@ table label(tool: Tool) -> Str {
 }
 
 table hint(tool: Tool, is_inlet_closed: Bool) -> Str {
-  :fingers | _     => "Drag to trail your fingers through the water."
+  :fingers | _     => "Drag to trail your fingers through the water, or tap the boat."
   :oar     | _     => "Pull a short stroke, and watch its eddies wander."
   :sand    | true  => "The inlet is closed. The spade reopens it."
   :sand    | false => "Draw a sandbar out from the red or green light, to narrow the inlet."

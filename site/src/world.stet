@@ -5,6 +5,7 @@ import ./bay/shore { Shore }
 import ./bay/swarm { Population }
 import ./bay/water { Stirrer }
 import ./controls { Move }
+import ./rules/chart { cells_per_meter }
 import ./visitors/boat { Boat }
 import ./visitors/fish { Fish }
 import ./visitors/hand { Hand, Tool }
@@ -12,6 +13,9 @@ import ./visitors/ray { Ray }
 
 // How many plankton the page has.
 pub const full_population = 400_000
+
+// A press this near the middle of the boat knocks on it.
+const knocking_reach: F32 = 3 * cells_per_meter
 
 pub type World {
   pub readonly bay: Bay,
@@ -51,6 +55,10 @@ pub fn World.follow(edit self, tool: Tool, move: Move) {
   @hold(tool)
   match move {
     :hover(at) => @point(at, false)
+    :press(at) => {
+      @point(at, true)
+      if @hand.is_in_water() and (at - @boat.hull.at).length() <= knocking_reach { @knock() }
+    }
     :drag(at) => @point(at, true)
     :leave => @stop_pointing()
   }

@@ -1,5 +1,6 @@
 import shading { vec2 }
 import ./bay/swarm { place_of }
+import ./controls { Act, Controls }
 import ./rules/light { Phase }
 
 // The world after this tool has been held down among the fish for a second.
@@ -76,4 +77,56 @@ test "a night that begins from a shore is the same as one where it's drawn in an
 
   expect begun.bay.swarm.spots.items() == drawn.bay.swarm.spots.items()
   expect begun.bay.swarm.plankton.items() == drawn.bay.swarm.plankton.items()
+}
+
+// Where the boat's middle is at 0:01.
+const boat_middle: Vec2 = vec2(20.4, 31.9) * 4
+
+fn tap(meters_away: F32) -> List<Act> {
+  at = boat_middle + vec2(0.6, -0.8) * (meters_away * 4)
+  [:pointer_down(1, at), :pointer_up(1, at)]
+}
+
+fn world_after(tool: Tool, acts: [Act]) -> World {
+  var world = World(1), controls = Controls()
+  for _ in 0..60 { world.move_visitors() }
+  for act in acts {
+    if controls.follow(act) is some(move) { world.follow(tool, move) }
+  }
+
+  world
+}
+
+test "each press of Hand or Oar within 3 m of the boat's middle sends one ripple from there" {
+  drag_across: List<Act> = [
+    :pointer_down(1, boat_middle - vec2(24, 0)),
+    :pointer_move(1, boat_middle),
+    :pointer_up(1, boat_middle + vec2(8, 0)),
+  ]
+
+  hold: List<Act> = [:pointer_down(1, boat_middle), :pointer_move(1, boat_middle + vec2(1, 0))]
+  space: List<Act> = [:pointer_move(1, boat_middle), :key_down(:space), :key_down(:left)]
+  cases: List<(List<Act>, Int)> = [
+    (tap(0), 1),
+    (tap(2.5), 1),
+    (tap(3.5), 0),
+    (tap(0) + tap(1), 2),
+    (drag_across, 0),
+    (hold, 1),
+    (space, 1),
+  ]
+
+  (acts, knocks) = each(cases)
+  tool = each(Tool.all)
+  world = world_after(tool, acts)
+  expect world.bay.ripples.all.size == if tool is :fingers | :oar { knocks } else { 0 }
+  expect world.bay.ripples.all.all(ripple => (ripple.center - boat_middle).length() < 0.5)
+}
+
+test "a press that knocks still splashes and stirs" {
+  tool = each(Tool.fingers, Tool.oar)
+  on_the_boat = world_after(tool, tap(0)[..1])
+  expect on_the_boat.hand.is_in_water()
+  expect on_the_boat.stirrers().size == world_after(tool, tap(6)[..1]).stirrers().size
+  expect on_the_boat.stirrers().size > world_after(tool, []).stirrers().size + 5
 }
