@@ -1,6 +1,7 @@
 // The bay, and everything that stirs it.
 import shading { Vec2 }
 import ./bay/bay { Bay, tick_seconds }
+import ./bay/ripples { Ripple }
 import ./bay/shore { Shore }
 import ./bay/swarm { Population }
 import ./bay/water { Stirrer }
@@ -49,9 +50,30 @@ pub fn World.point(edit self, at: Vec2, is_pressed: Bool) {
 
 pub fn World.stop_pointing(edit self) { @hand.withdraw() }
 
-pub fn World.knock(edit self) { @bay.send_ripple(@boat.hull.at) }
+pub fn World.knock(edit self) {
+  claim identical(
+    @bay.ripples.all,
+    old @bay.ripples.all + [Ripple { center: @boat.hull.at, radius: 0 }],
+  )
+
+  // A knock moves no sand, and by itself it disturbs neither the water nor the plankton.
+  claim identical(@bay.shore, old @bay.shore)
+    and identical(@bay.water, old @bay.water)
+    and identical(@bay.swarm, old @bay.swarm)
+
+  @bay.send_ripple(@boat.hull.at)
+}
 
 pub fn World.follow(edit self, tool: Tool, move: Move) {
+  // Only a press of Hand or Oar within 3 m of the boat's middle knocks, and it sends one ripple.
+  spec middle = old @boat.hull.at
+  spec is_knock = tool is :fingers | :oar and move is :press(at) and (at - middle).length() <= 12
+  claim identical(
+    @bay.ripples.all,
+    old @bay.ripples.all + if is_knock { [Ripple { center: middle, radius: 0 }] } else { [] },
+  )
+  claim if tool is :fingers | :oar { identical(@bay.shore, old @bay.shore) }
+
   @hold(tool)
   match move {
     :hover(at) => @point(at, false)

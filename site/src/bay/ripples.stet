@@ -37,6 +37,11 @@ pub fn Ripples.send_from(edit self, center: Vec2) {
 
 // Moves them on by a tick.
 pub fn Ripples.spread(edit self) {
+  // None is lost or doubled, and each spreads a quarter of a meter until it has come 30 m.
+  claim identical(@all, (old @all)
+    .filter(ripple => ripple.radius < 120)
+    .map(ripple => Ripple { ..ripple, radius: ripple.radius + 1 }))
+
   @all.retain(ripple => ripple.radius < reach)
   for edit ripple in @all { ripple.radius += 1 }
 }
