@@ -11,9 +11,10 @@ canvas.focus-ring { outline: 3px solid #8fe3ff; outline-offset: -3px; }
 .glass { border: 1px solid #7dd3fc1f; border-radius: 12px; background: #030914c4; }
 
 /* A white tooltip would dazzle in so dark a picture. */
-.floating-panel { color: #d9e8f6; background: #12263d; }
+[role="tooltip"] { border: 1px solid #7dd3fc47; color: #d9e8f6; background: #040b19; }
+[role="tooltip"] kbd { color: #8fe3ff; }
 
 /* In a low window, a tooltip of two lines would reach the green light. */
 @media (orientation: landscape) and (max-height: 34rem) {
-  .floating-panel { max-width: none; white-space: nowrap; }
+  .floating-panel, [role="tooltip"] { max-width: none; white-space: nowrap; }
 }

@@ -29,6 +29,7 @@ h1 {
 
 p, ul, li { margin: 0; padding: 0; }
 p { white-space: normal; }
+p span { white-space: nowrap; }
 ul { display: grid; grid-template-columns: repeat(3, 1fr); list-style: none; }
 li, strong, .tides p { font-weight: 400; color: #d9e8f6; }
 li::before { content: "● "; color: var(--tint); }

@@ -83,8 +83,12 @@ view Population(census: Census) {
     </div>
     <p>
       <strong>"{census.population().with_commas()} in the bay"</strong>
-      " = {census.founders.with_commas()} at dusk"
-      " + {census.arrivals.with_commas()} in − {census.departures.with_commas()} out"
+      " "
+      <span>"= {census.founders.with_commas()} at dusk"</span>
+      " "
+      <span>"+ {census.arrivals.with_commas()} in"</span>
+      " "
+      <span>"− {census.departures.with_commas()} out"</span>
     </p>
   </section>
 }

@@ -1,7 +1,9 @@
 // Where the page's panels and words lie over the picture, in windows of each size.
 import test_tabs { BoundingBox, BrowserTab, css }
 import ./play { Opening }
-import ./tabs { draw_sandbar, draw_wall, in_a_bloom, inlet_said, legend, open_bay, pass_time }
+import ./tabs {
+  Later, draw_sandbar, draw_wall, in_a_bloom, inlet_said, legend, open_bay, pass_time,
+}
 
 with test_tabs
 with Opening = in_a_bloom
@@ -51,7 +53,7 @@ fn expect_to_fit_sideways(tab: BrowserTab, width: Int, height: Int) {
     == (width, height, true)
 
   figures = tab.bounding_boxes(css(".gauges :is(li, p, span, .bar)"))
-  expect figures.size == 10
+  expect figures.size == 13
     and figures.all(figure => is_within(figure, panel) and figure.width > 12)
   expect not tab.overflows_horizontally(css(".gauges, .gauges :is(section, li, p)"))
   expect tab.bounding_boxes(css("button, footer p, .news")).all(part => is_within(part, window))
@@ -83,6 +85,26 @@ test "on a sideways phone every figure fits in the top fifth, even with the long
   }
 }
 
+test "on the smallest phone each sign of the sum stays with its figure, and Hand's help is clear of the lights" {
+  set_time_limit(12m)
+  tab = open_with_sand()
+  tab.press("1")
+  pass_time(tab, 500ms)
+  for (width, height) in sideways_phones + [(320, 568)] { expect_lights_clear(tab, width, height) }
+
+  terms = css(".population p span")
+  expect tab.texts(terms).map(term => term.cut(' ').0) == ["=", "+", "−"]
+  for width in 320..=380 by 4 {
+    tab.resize(width, 568)
+    first = tab.bounding_box(css(".population strong"))
+    expect tab.bounding_boxes(terms).all(term => (term.height - first.height).abs() < 1)
+    expect not tab.overflows_horizontally(css(".population p"))
+    if width == 320 {
+      expect tab.bounding_boxes(terms)[2].y > first.y + first.height - 1
+    }
+  }
+}
+
 // These crowd round the smallest windows, and both sides of each size where the layout changes.
 const sides = [
   320, 340, 375, 414, 480, 544, 545, 568, 600, 667, 704, 705, 768, 850, 970, 1280, 2560,
@@ -108,6 +130,7 @@ test "no button's tooltip covers a light on the smallest phone" {
       tab.press("tab")
       tab.focus(button)
       expect tab.is_visible(css("[role=tooltip]"))
+      expect not tab.overflows_horizontally(css("[role=tooltip]"))
       expect_lights_clear(tab, width, height)
     }
   }
@@ -167,6 +190,24 @@ fn is_in_view(tab: BrowserTab, target: Str) -> Bool {
   (log, heading) = (tab.bounding_box(css("#log")), tab.bounding_box(css(".heading")))
   part = tab.bounding_box(target)
   is_within(part, log) and not part.overlaps(heading)
+}
+
+test "at 960 by 540, the empty table's one line shows below three past nights without scrolling"
+    with Opening = Later { seconds: 11 } {
+  set_time_limit(12m)
+  tab = open_bay(has_touch: each(false, true))
+  keep_three_nights(tab)
+
+  // The keyboard's line of help takes some of the log's room.
+  tab.press_in(css("canvas"), "left")
+  tab.press("l")
+  expect legend(tab).size == 5 and tab.is_visible(css(".keys"))
+
+  message = css(".table-message", text: "The first row comes at 1:00.")
+  (line, headings) = (tab.bounding_box(message), tab.bounding_box(css(".minutes thead")))
+  expect is_in_view(tab, message) and is_in_view(tab, css(".log svg:has(.line)"))
+  expect line.y >= headings.y + headings.height and line.height < 25
+  expect not tab.is_visible(css(".minutes svg"))
 }
 
 fn legend_line(number: Int) -> Text { css(".legend li:nth-of-type({number})") }

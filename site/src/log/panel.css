@@ -48,6 +48,12 @@ h2 { margin: 0; font-size: 1em; font-weight: 600; }
   .log { max-height: 75%; }
 }
 
+/* In a low window it closes up, so that the table's first line shows below three past nights. */
+@media (width >= 704px) and (540px <= height < 648px) {
+  .log { gap: 0.1rem; max-height: 100%; margin-block: 0; padding-bottom: 0.2rem; line-height: 1.25; }
+  .log :global(button) { height: 25px; min-height: 0; }
+}
+
 /* A small window has no room to spare, so there it covers the gauges too. */
 @media (width < 704px), (height < 540px) {
   .log { grid-row: 1 / 3; max-height: calc(100% - 0.6rem); }
