@@ -20,7 +20,7 @@ From 568×320 up, and upright from 320×568, nothing covers either light of the 
 - **What knocks.** K does, whatever the tool, and with the log open or closed. So does pressing Hand or Oar within 3 m of the rowboat's middle, by pointer, finger or Space, and that press still splashes and stirs. Every press is a knock, but holding one doesn't repeat it. Dragging over the boat doesn't knock, and Sand and Spade never do.
 - **The ripple.** Each knock sends exactly one, in its own night, however slow the frames. It's round, and starts where the boat was. It spreads 15 m a second by the night's clock, and dies out at 30 m or when its night ends. Land doesn't stop it.
 - **It lights the plankton by shear,** as everything else does. The water in a ripple rocks out and back, hard enough to set off any that are ready. Those that are resting stay dark.
-- **It carries nothing away.** A knock moves no sand, and its ripple no plankton. A night without one is just as it was.
+- **It carries nothing away.** A knock moves no sand, and its ripple leaves the currents and the plankton's places as they were. A night without one is just as it was.
 
 ## The log
 
@@ -91,7 +91,7 @@ These are proved. The first four are of the same whole-number code that the GPU 
 - **The plankton add up.** In every census, those that are ready, flashing and resting in the bay equal those that were there at dusk, plus arrivals through the inlet, minus departures. Each figure is the true count of the plankton that the census was given. A new plankter is ready, and has made no crossing. The GPU's loop never changes its nerve or where it began, and counts each crossing once, until one plankter has made four billion round trips.
   - Splitting the plankton into batches to be counted, and showing the figures, are only tested.
 - **Water that moves all together triggers no flash.** If every cell has the same flow, nobody starts to flash, however fast it goes. A flash starts exactly when a ready plankter on the chart feels more shear than it can bear. There's no shear where the cells on its four sides move alike, and there's some between two streams that don't.
-  - Rounding the currents to whole numbers is only tested. So are how much shear there is, how much a plankter can bear, and that water which turns like a wheel has none.
+  - A cell's flow is its current plus any ripples. Adding those up and rounding them to whole numbers is only tested. So are how much shear there is, how much a plankter can bear, and that water which turns like a wheel has none.
 - **A rest is never cut short.** However a plankter is stirred, its flash runs until its store is empty. It then stays dark for all 600 ticks of its rest, and is ready at the end of them. The GPU's loop moves each plankter's light on by just one tick, on the chart or off it.
   - It's only tested that the bay runs that loop once a tick, that a plankter which comes back in a bloom is the same one, and that 600 ticks take ten seconds on the page. Below 20 frames a second, they take longer.
 - **Plankton enter and leave the bay only by drifting.** A move that begins or ends in the bay is at most a meter east or west, and a meter north or south. So is any other, except that a plankter can leave the chart, or come back, at the edge of the open sea. Within those limits, one that's on the chart goes exactly where the currents send it.
@@ -100,6 +100,8 @@ These are proved. The first four are of the same whole-number code that the GPU 
   - Which sand counts as watertight, adding up the share that's reached, and what the page then says and lights, are only tested.
 - **No tool stays pressed after the viewer has let go.** A free tool is pressed by a pointer or Space going down, and by nothing else. It's lifted when that one comes up, and a loss of focus lets go of Space and the arrows. Each change gives a move that says whether it's pressed.
   - It's only tested that the browser's events reach this rule, and that its moves reach the world.
+- **A knock sends one ripple, and moves no sand.** Each press of the tool is reported once, as it goes down. Of all that a tool can do, only a press of Hand or Oar within 3 m of the boat's middle knocks, and that always does. A knock adds exactly one ripple, at the boat's middle, and leaves the shore as it was. Each step of the ripples widens every one by a quarter of a meter, and drops just those that have come 30 m.
+  - It's only tested that K knocks once for each press, that a knock reaches its own night however slow the frames, and that the ripples take one step a tick. So are a ripple's shape, that it lights the plankton on both sides of a sandbar and none beyond its reach, and that it leaves the sand, the currents and the plankton's places alone. Its shape is worked out in floats.
 - **A night's readings have no gaps, and never change.** From dusk to the latest there's exactly one for every five seconds, and a new one leaves the others as they were. A reading has as many in the bay as the census that it's made from, and its share is the nearest tenth of a percent.
   - It's only tested that the census is taken on the right tick, and that a count which comes late or out of turn still reaches its own night.
 - **The table's rows add up.** There's one for each whole minute, newest first, with the crossings between that minute's first reading and its last. Those in the bay a minute before, plus in, minus out, are those in the bay now.
@@ -119,6 +121,7 @@ These are only tested.
 - That a stroke by keyboard moves the same sand as by pointer, and that the arrows keep their speed, their directions and to the chart.
 - That nothing covers the lights. That's tried in about 250 sizes of window, with and without a touch screen, and in 24 with the log open.
 - The log's chart, legend and countdown, its keys, and that looking at it changes neither the shares nor a stroke.
+- That the empty table's line shows at 960×540, and that each sign in the gauges' sum stays with its figure. The tooltips' colors were only checked by eye, since a test can't read them.
 - The blooms, their notice and the help, the inlet's width, and how the boat and the animals move.
 - The figures on the page, and the picture. Tests look in it for the water, sand, trees, wakes, hand, oar, boat, animals, beacons, fireflies, census line and moon.
 
@@ -134,6 +137,9 @@ The page has only run on a software GPU, so its frame rate on a real one hasn't 
 - The axes end at round figures. Past 25 minutes, a line is drawn through the lowest and highest reading in each pixel or so, and marks that close are merged. Every reading is still kept.
 - Until tonight has a reading, as while the GPU is away, its line says "no reading yet", and the others are given at 0:00.
 - A night that ends while a slow GPU is still counting is listed once those counts come. If the GPU is lost first, the night's readings end before the first one that went with it.
+- A ripple is 2 m from front to back, and fades over its last 2 m. Ripples that meet add up. A ripple shows only by the plankton's light, so a second knock shows little until they've rested.
+- A press that's held into a new night, or while Sand is changed for Hand, doesn't knock. A knock while the GPU is away is dropped, since there's no night for it.
+- From 540 to 647 pixels high, the log's lines close up and its buttons are lower, even on a touch screen. That makes the room for the table's first line.
 - Opening the log leaves the focus where it is, so that a stroke by keyboard goes on. It comes after the Log button in Tab's order.
 
 ## The code
@@ -143,7 +149,7 @@ It's all in site/src. Start with world.stet.
 | | |
 |-|-|
 | rules/ | The proved rules: a store of light, shear, a plankter's move and its tick, the census, and the sea's reach |
-| bay/ | The simulation: the shore and the tide on the CPU, and the water and the plankton on the GPU |
+| bay/ | The simulation: the shore, the tide and the list of ripples on the CPU, and the water and the plankton on the GPU |
 | visitors/ | Whatever stirs the water |
 | scene/ | The shaders. There are no images or meshes |
 | log/ | The log: the proved readings and logbook, the recorder that fills them, and the panel that shows them |
