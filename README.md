@@ -155,7 +155,7 @@ It's all in site/src. Start with world.stet.
 | log/ | The log: the proved readings and logbook, the recorder that fills them, and the panel that shows them |
 | app, play, pace, input, controls, sketch, toolbar, gauges | The page |
 
-`stet prove` checks the proofs. `stet test` takes about half an hour, since the page's tests draw in software.
+`stet prove` checks the proofs. `stet test` takes about forty minutes, since the page's tests draw in software.
 
 The three checks in slow/ stand apart from those. Each runs the whole world for twelve minutes, which takes five to ten for each inlet on four cores. Run them after any change to the tide, the currents, the blooms or the spade's reach.
 
